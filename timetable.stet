@@ -9,6 +9,7 @@ type Row { schedule: Schedule, serial: Int }
 pub type Timetable<K: Key + Copy + Owned> {
   rows: Map<K, Row>,
   openings: SortedMap<(Moment, Int), K>,
+  // Deferrable timers are left out, since nothing happens when their windows close.
   closings: SortedMap<(Moment, Int), K>,
   next_serial: Int = 0,
 }
@@ -25,7 +26,7 @@ pub fn Timetable.put(edit self, key: K, schedule: Schedule) {
   @next_serial += 1
   @rows[key] = row
   _ = @openings.put(row.opening(), key)
-  _ = @closings.put(row.closing(), key)
+  if not schedule.is_deferrable { _ = @closings.put(row.closing(), key) }
 }
 
 pub fn Timetable.remove(edit self, key: K) -> Schedule? {
@@ -35,7 +36,7 @@ pub fn Timetable.remove(edit self, key: K) -> Schedule? {
   row.schedule
 }
 
-// Returns the timer whose window closes first, and when it closes.
+// Returns the waking timer whose window closes first, and when it closes.
 pub fn Timetable.first_closing(self) -> (K, Moment)? {
   entry = try @closings.first()
   (entry.value, entry.key.0)

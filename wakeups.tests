@@ -76,3 +76,21 @@ test "a timer can be moved or canceled by its key" {
   expect timers.get(:backup) == window(8m, 9m)
   expect timers.keys_fired_at(9m) == [:backup]
 }
+
+test "a deferrable timer never asks for a wakeup" {
+  var timers = Scheduler<Text>.new()
+  timers.set("logs", Schedule { due: start + 1m, is_deferrable: true })
+  expect timers.next_wakeup() is none
+}
+
+test "a deferrable timer rides on the first wakeup after it opens, however late that is" {
+  var timers = Scheduler<Text>.new()
+  timers.set("overdue", Schedule { ..window(1m, 2m), is_deferrable: true })
+  timers.set("open", Schedule { ..window(3m, 6m), is_deferrable: true })
+  timers.set("not yet", Schedule { ..window(6m, 7m), is_deferrable: true })
+  timers.set("alarm", window(5m, 5m))
+  expect timers.next_wakeup() == Alarm { at: start + 5m, forced_by: "alarm" }
+  fired = timers.wake(start + 5m).map(firing => (firing.key, firing.is_missed))
+  expect fired == [("overdue", true), ("open", false), ("alarm", false)]
+  expect timers.next_wakeup() is none and timers.get("not yet") is not none
+}
