@@ -1,12 +1,19 @@
 // When one timer may fire.
 
+// The last Moment that there is. Adding to a Moment stops there, so repeating timers end there too.
+const end_of_time = Moment.epoch() + 1us * (1 << 59)
+
 pub type Tolerance = Duration where it >= 0s
+pub type Period = Duration where it > 0s
 
 // A timer's window runs from `due - early` to `due + late`, and includes both ends.
 pub data Schedule {
   due: Moment,
   early: Tolerance = 0s,
   late: Tolerance = 0s,
+  // A repeating timer has an occurrence at `due`, `due + period`, `due + period * 2` and so on,
+  // each with a window of its own. A timer with no period has just one.
+  period: Period? = none,
   // A deferrable timer never wakes the device. Once its window has opened it fires at the next
   // wakeup, even if the window has closed by then.
   is_deferrable: Bool = false,
@@ -15,3 +22,28 @@ pub data Schedule {
 pub fn Schedule.opens(self) -> Moment { @due - @early }
 
 pub fn Schedule.closes(self) -> Moment { @due + @late }
+
+// Counts the occurrences whose windows have opened, including those that have closed since.
+pub fn Schedule.opened_by(self, now: Moment) -> Int { @due_by(now.micros() + @early.micros()) }
+
+// Counts the occurrences whose windows have closed.
+pub fn Schedule.closed_before(self, now: Moment) -> Int {
+  @due_by(now.micros() - @late.micros() - 1)
+}
+
+// This takes a number, since a wide tolerance can put the time outside a Moment's range.
+fn Schedule.due_by(self, micros: Int) -> Int {
+  elapsed = min(micros, end_of_time.micros()) - @due.micros()
+  if elapsed < 0 { return 0 }
+  period = @period else return 1
+  elapsed / period.micros() + 1
+}
+
+// Returns the schedule of the occurrences that haven't opened yet, if there are any. It counts
+// whole periods from `due`, and not from `now`, so that the timer doesn't drift.
+pub fn Schedule.remaining_after(self, now: Moment) -> Schedule? {
+  if now < @opens() { return self }
+  period = try @period
+  due = try Moment.checked_from_micros(@due.micros() + period.micros() * @opened_by(now))
+  Schedule { ..self, due }
+}

@@ -46,7 +46,8 @@ test "a timer fires once, and not before its window opens" {
 test "a timer that's slept through still fires, and says that it was missed" {
   var timers = Scheduler<Text>.new()
   timers.set("tea", window(1m, 2m))
-  expect timers.wake(start + 2m + 1us) == [Firing { key: "tea", due: start + 1m, is_missed: true }]
+  expect timers.wake(start + 2m + 1us)
+    == [Firing { key: "tea", due: start + 1m, occurrences: 1, missed: 1 }]
 }
 
 test "timers fire in order of their due times" {
@@ -90,7 +91,42 @@ test "a deferrable timer rides on the first wakeup after it opens, however late 
   timers.set("not yet", Schedule { ..window(6m, 7m), is_deferrable: true })
   timers.set("alarm", window(5m, 5m))
   expect timers.next_wakeup() == Alarm { at: start + 5m, forced_by: "alarm" }
-  fired = timers.wake(start + 5m).map(firing => (firing.key, firing.is_missed))
-  expect fired == [("overdue", true), ("open", false), ("alarm", false)]
+  fired = timers.wake(start + 5m).map(firing => (firing.key, firing.missed))
+  expect fired == [("overdue", 1), ("open", 0), ("alarm", 0)]
   expect timers.next_wakeup() is none and timers.get("not yet") is not none
+}
+
+test "a repeating timer keeps its beat, whether it fires early, late or after its window" {
+  offset = each(-1m, 0s, 2m, 5m)
+  var timers = Scheduler<Text>.new()
+  timers.set("poll", Schedule { due: start, early: 1m, late: 2m, period: 10m })
+  for beat in 0..1000 {
+    due = start + 10m * beat
+    expect timers.next_wakeup()?.at == due + 2m
+    expect timers.wake(due + offset).map(firing => firing.due) == [due]
+  }
+}
+
+test "a year of missed occurrences comes as one firing" {
+  var timers = Scheduler<Text>.new()
+  timers.set("tick", Schedule { due: start, period: 1ms })
+  now = start + 24h * 365
+  missed = 31_536_000_000
+  expect timers.wake(now) == [Firing { key: "tick", due: start, occurrences: missed + 1, missed }]
+  expect timers.get("tick")?.due == now + 1ms
+}
+
+test "occurrences whose windows overlap share a wakeup" {
+  var timers = Scheduler<Text>.new()
+  timers.set("poll", Schedule { due: start, late: 25m, period: 10m })
+  expect timers.wake(start + 25m) == [Firing { key: "poll", due: start, occurrences: 3, missed: 0 }]
+  expect timers.next_wakeup()?.at == start + 55m
+}
+
+test "nothing fires again if the clock is set back" {
+  var timers = Scheduler<Text>.new()
+  timers.set("poll", Schedule { due: start, period: 10m })
+  expect timers.keys_fired_at(20m) == ["poll"]
+  for elapsed in [0m, 10m, 20m] { expect timers.keys_fired_at(elapsed).is_empty() }
+  expect timers.keys_fired_at(30m) == ["poll"]
 }
