@@ -13,7 +13,10 @@ pub type Tolerance = schedules.Tolerance
 pub type Period = schedules.Period
 
 // A set of timers. Each has a key of the caller's choosing, such as a name or a case of a variant.
-pub type Scheduler<K: Key + Copy + Owned> { timetable: Timetable<K> }
+pub type Scheduler<K: Key + Copy + Owned> {
+  timetable: Timetable<K>,
+  pub readonly totals: Totals = Totals {},
+}
 
 // When to wake, and the timer that can't wait any longer.
 pub data Alarm<K: Owned> { at: Moment, forced_by: K }
@@ -27,6 +30,27 @@ pub data Firing<K: Owned> {
   occurrences: Int,
   // How many of their windows had already closed.
   missed: Int,
+}
+
+// The report on one call of `wake`.
+pub data Wakeup<K: Owned> {
+  // This is none if no timer needed a wakeup yet, so the device was awake for some other reason.
+  forced_by: K?,
+  // These are in order of their due times.
+  fired: List<Firing<K>>,
+  // How many wakeups this saved, compared with giving each occurrence of a waking timer its own.
+  saved: i128,
+}
+
+// The report on all calls of `wake` so far. Counts of occurrences have 128 bits, since a single
+// timer can have 2^60.
+pub data Totals {
+  // How many wakeups were forced by a timer.
+  wakeups: Int = 0,
+  saved: i128 = 0,
+  // How many occurrences of deferrable timers fired. They would never have woken the device, so
+  // they aren't counted in `saved`.
+  free_rides: i128 = 0,
 }
 
 pub fn Scheduler.new() -> Scheduler<K> { Scheduler { timetable: Timetable.new() } }
@@ -48,17 +72,34 @@ pub fn Scheduler.next_wakeup(self) -> Alarm<K>? {
   Alarm { at, forced_by }
 }
 
-// Fires every timer whose window has opened, and returns them in order of their due times.
-pub fn Scheduler.wake(edit self, now: Moment) -> List<Firing<K>> {
-  var fired = List<Firing<K>>()
+// Fires every timer whose window has opened. Call it when `next_wakeup` says to, and whenever else
+// the device is awake, since timers that fire then need no wakeup of their own.
+pub fn Scheduler.wake(edit self, now: Moment) -> Wakeup<K> {
+  forced_by = @forcing_timer(now)
+  var fired = List<Firing<K>>(), saved: i128 = 0
   while @timetable.find_opened(now) is some(key) {
     schedule = @timetable.remove(key) else panic("an indexed timer is in the table")
     if schedule.remaining_after(now) is some(rest) { @timetable.put(key, rest) }
-    fired.push(firing_of(key, schedule, now))
+
+    firing = firing_of(key, schedule, now)
+    if schedule.is_deferrable {
+      @totals.free_rides += firing.occurrences
+    } else {
+      saved += firing.wakeups_saved(forced_by)
+    }
+
+    fired.push(firing)
   }
 
+  if forced_by is not none { @totals.wakeups += 1 }
+  @totals.saved += saved
   fired.sort_by(firing => firing.due)
-  fired
+  Wakeup { forced_by, fired, saved }
+}
+
+fn Scheduler.forcing_timer(self, now: Moment) -> K? {
+  alarm = try @next_wakeup()
+  if alarm.at <= now { alarm.forced_by } else { none }
 }
 
 fn firing_of<K: Copy + Owned>(key: K, schedule: Schedule, now: Moment) -> Firing<K> {
@@ -68,4 +109,10 @@ fn firing_of<K: Copy + Owned>(key: K, schedule: Schedule, now: Moment) -> Firing
     occurrences: schedule.opened_by(now),
     missed: schedule.closed_before(now),
   }
+}
+
+// Each occurrence saves a wakeup, unless it was missed or it's the one that forced this wakeup.
+// That one is its timer's first, so if any were missed it's among them.
+fn Firing.wakeups_saved<K: Key + Owned>(self, forced_by: K?) -> Int {
+  if forced_by == @key and @missed == 0 { @occurrences - 1 } else { @occurrences - @missed }
 }

@@ -6,7 +6,7 @@ fn window(opens: Duration, closes: Duration) -> Schedule {
 }
 
 fn Scheduler.keys_fired_at(edit self, elapsed: Duration) -> List<K> {
-  @wake(start + elapsed).map(firing => firing.key)
+  @wake(start + elapsed).fired.map(firing => firing.key)
 }
 
 test "with no timers, there's nothing to wake for" {
@@ -46,7 +46,7 @@ test "a timer fires once, and not before its window opens" {
 test "a timer that's slept through still fires, and says that it was missed" {
   var timers = Scheduler<Text>.new()
   timers.set("tea", window(1m, 2m))
-  expect timers.wake(start + 2m + 1us)
+  expect timers.wake(start + 2m + 1us).fired
     == [Firing { key: "tea", due: start + 1m, occurrences: 1, missed: 1 }]
 }
 
@@ -91,7 +91,7 @@ test "a deferrable timer rides on the first wakeup after it opens, however late 
   timers.set("not yet", Schedule { ..window(6m, 7m), is_deferrable: true })
   timers.set("alarm", window(5m, 5m))
   expect timers.next_wakeup() == Alarm { at: start + 5m, forced_by: "alarm" }
-  fired = timers.wake(start + 5m).map(firing => (firing.key, firing.missed))
+  fired = timers.wake(start + 5m).fired.map(firing => (firing.key, firing.missed))
   expect fired == [("overdue", 1), ("open", 0), ("alarm", 0)]
   expect timers.next_wakeup() is none and timers.get("not yet") is not none
 }
@@ -103,7 +103,7 @@ test "a repeating timer keeps its beat, whether it fires early, late or after it
   for beat in 0..1000 {
     due = start + 10m * beat
     expect timers.next_wakeup()?.at == due + 2m
-    expect timers.wake(due + offset).map(firing => firing.due) == [due]
+    expect timers.wake(due + offset).fired.map(firing => firing.due) == [due]
   }
 }
 
@@ -112,14 +112,16 @@ test "a year of missed occurrences comes as one firing" {
   timers.set("tick", Schedule { due: start, period: 1ms })
   now = start + 24h * 365
   missed = 31_536_000_000
-  expect timers.wake(now) == [Firing { key: "tick", due: start, occurrences: missed + 1, missed }]
+  expect timers.wake(now).fired
+    == [Firing { key: "tick", due: start, occurrences: missed + 1, missed }]
   expect timers.get("tick")?.due == now + 1ms
 }
 
 test "occurrences whose windows overlap share a wakeup" {
   var timers = Scheduler<Text>.new()
   timers.set("poll", Schedule { due: start, late: 25m, period: 10m })
-  expect timers.wake(start + 25m) == [Firing { key: "poll", due: start, occurrences: 3, missed: 0 }]
+  expect timers.wake(start + 25m).fired
+    == [Firing { key: "poll", due: start, occurrences: 3, missed: 0 }]
   expect timers.next_wakeup()?.at == start + 55m
 }
 
@@ -129,4 +131,44 @@ test "nothing fires again if the clock is set back" {
   expect timers.keys_fired_at(20m) == ["poll"]
   for elapsed in [0m, 10m, 20m] { expect timers.keys_fired_at(elapsed).is_empty() }
   expect timers.keys_fired_at(30m) == ["poll"]
+}
+
+test "a wakeup reports who forced it and what it saved" {
+  var timers = Scheduler<Text>.new()
+  timers.set("mail", window(1m, 9m))
+  timers.set("weather", window(3m, 5m))
+  timers.set("news", window(4m, 6m))
+  timers.set("logs", Schedule { ..window(1m, 9m), is_deferrable: true })
+  timers.set("backup", window(10m, 20m))
+  together = timers.wake(start + 5m)
+  expect together.forced_by == "weather" and together.saved == 2
+  alone = timers.wake(start + 20m)
+  expect alone.forced_by == "backup" and alone.saved == 0
+  expect timers.totals == Totals { wakeups: 2, saved: 2, free_rides: 1 }
+}
+
+test "if the device was awake anyway, no timer is blamed" {
+  var timers = Scheduler<Text>.new()
+  timers.set("mail", window(1m, 9m))
+  wakeup = timers.wake(start + 2m)
+  expect wakeup.forced_by is none and wakeup.saved == 1
+  expect timers.totals == Totals { wakeups: 0, saved: 1 }
+}
+
+test "sleeping through a window isn't a saving" {
+  var timers = Scheduler<Text>.new()
+  timers.set("tea", window(1m, 2m))
+  timers.set("poll", Schedule { due: start + 10m, late: 1m, period: 10m })
+  wakeup = timers.wake(start + 1h)
+  expect wakeup.forced_by == "tea"
+  expect wakeup.saved == 1  // Only the last of the six polls is in its window.
+}
+
+test "savings can add up to more than 64 bits" {
+  var timers = Scheduler<Int>.new()
+  for key in 0..64 {
+    timers.set(key, Schedule { due: start, early: 1us * (1 << 60), period: 1us })
+  }
+
+  expect timers.wake(start).saved == i128((1 << 59) + 1) * 64 - 1
 }
