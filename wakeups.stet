@@ -15,6 +15,7 @@ pub type Period = schedules.Period
 // A set of timers. Each has a key of the caller's choosing, such as a name or a case of a variant.
 pub type Scheduler<K: Key + Copy + Owned> {
   timetable: Timetable<K>,
+  pub readonly lead: Tolerance,
   pub readonly totals: Totals = Totals {},
 }
 
@@ -53,7 +54,12 @@ pub data Totals {
   free_rides: i128 = 0,
 }
 
-pub fn Scheduler.new() -> Scheduler<K> { Scheduler { timetable: Timetable.new() } }
+// A real device wakes a little after it's told to, so give it a `lead` that covers the delay. Each
+// wakeup is asked for that long before a window closes, or as near to that as costs no extra
+// wakeup.
+pub fn Scheduler.new(lead: Tolerance = 0s) -> Scheduler<K> {
+  Scheduler { timetable: Timetable.new(), lead }
+}
 
 // Sets a timer, replacing any that has the same key. The next wakeup may now be sooner.
 pub fn Scheduler.set(edit self, key: K, schedule: Schedule) { @timetable.put(key, schedule) }
@@ -68,8 +74,11 @@ pub fn Scheduler.get(self, key: K) -> Schedule? { @timetable.get(key) }
 // at once.
 pub fn Scheduler.next_wakeup(self) -> Alarm<K>? {
   // Waiting until the first window closes lets as many others open as can.
-  (forced_by, at) = try @timetable.first_closing()
-  Alarm { at, forced_by }
+  (forced_by, deadline) = try @timetable.first_closing()
+
+  // The lead mustn't leave one of those behind, or it could need a wakeup of its own.
+  all_open = @timetable.last_opening(deadline) else panic("a window opens before it closes")
+  Alarm { at: max(deadline - @lead, all_open), forced_by }
 }
 
 // Fires every timer whose window has opened. Call it when `next_wakeup` says to, and whenever else

@@ -172,3 +172,26 @@ test "savings can add up to more than 64 bits" {
 
   expect timers.wake(start).saved == i128((1 << 59) + 1) * 64 - 1
 }
+
+test "a lead lets a slow device wake inside the window" {
+  var timers = Scheduler<Text>.new(lead: 2s)
+  timers.set("mail", window(10s, 60s))
+  expect timers.next_wakeup() == Alarm { at: start + 58s, forced_by: "mail" }
+  wakeup = timers.wake(start + each(58s, 59s, 60s))
+  expect wakeup.forced_by == "mail" and wakeup.fired[0].missed == 0
+}
+
+test "the lead is cut short for a waking timer, but not for a deferrable one" {
+  var timers = Scheduler<Text>.new(lead: 10s)
+  timers.set("mail", window(10s, 60s))
+  timers.set("news", window(55s, 90s))
+  timers.set("logs", Schedule { ..window(58s, 90s), is_deferrable: true })
+  expect timers.next_wakeup() == Alarm { at: start + 55s, forced_by: "mail" }
+  expect timers.keys_fired_at(55s) == ["mail", "news"]
+}
+
+test "a lead that's longer than the window doesn't wake the device for nothing" {
+  var timers = Scheduler<Text>.new(lead: 1h)
+  timers.set("mail", window(10s, 60s))
+  expect timers.next_wakeup()?.at == start + 10s
+}
