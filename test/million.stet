@@ -1,0 +1,33 @@
+// Runs a million timers, which would take hours if any call had to look at all of them.
+
+import random
+import wakeups { Schedule, Scheduler }
+
+const timer_count = 1_000_000
+
+data WrongCount { group_size: Int, fired: Int, wakeups: Int }
+
+// Sets the timers in a random order. The windows in a group overlap, and no others do.
+fn run_in_groups(group_size: Int) {
+  var keys = List.filled_by(timer_count, key => key), rng = random.new(1)
+  rng.shuffle(edit keys)
+
+  var timers = Scheduler<Int>.new(lead: 1s)
+  for key in keys {
+    due = Moment.epoch() + 1m * (key / group_size) + 1us * (key % group_size)
+    timers.set(key, Schedule { due, early: 5s, late: 5s })
+  }
+
+  var fired = 0
+  while timers.next_wakeup() is some(alarm) {
+    fired += timers.wake(alarm.at).fired.count(firing => firing.missed == 0)
+  }
+
+  if fired != timer_count or timers.totals.wakeups != timer_count / group_size {
+    fail WrongCount { group_size, fired, wakeups: timers.totals.wakeups }
+  }
+}
+
+fn main() {
+  for group_size in [1, timer_count] { run_in_groups(group_size) }
+}
