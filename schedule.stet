@@ -24,15 +24,32 @@ pub fn Schedule.opens(self) -> Moment { @due - @early }
 pub fn Schedule.closes(self) -> Moment { @due + @late }
 
 // Counts the occurrences whose windows have opened, including those that have closed since.
-pub fn Schedule.opened_by(self, now: Moment) -> Int { @due_by(now.micros() + @early.micros()) }
+pub fn Schedule.opened_by(self, now: Moment) -> Int {
+  claim result >= 0
+  claim every n: Int {
+    (0 <= n < result) == (@has_occurrence(n) and @has_opened(n, now))
+  }
+
+  @due_by(now.micros() + @early.micros())
+}
 
 // Counts the occurrences whose windows have closed.
 pub fn Schedule.closed_before(self, now: Moment) -> Int {
+  claim 0 <= result <= @opened_by(now)
+  claim every n: Int {
+    (0 <= n < result) == (@has_occurrence(n) and @has_closed(n, now))
+  }
+
   @due_by(now.micros() - @late.micros() - 1)
 }
 
 // This takes a number, since a wide tolerance can put the time outside a Moment's range.
 fn Schedule.due_by(self, micros: Int) -> Int {
+  claim result >= 0
+  claim every n: Int {
+    (0 <= n < result) == (@has_occurrence(n) and @due_micros(n) <= micros)
+  }
+
   elapsed = min(micros, end_of_time.micros()) - @due.micros()
   if elapsed < 0 { return 0 }
   period = @period else return 1
@@ -42,8 +59,35 @@ fn Schedule.due_by(self, micros: Int) -> Int {
 // Returns the schedule of the occurrences that haven't opened yet, if there are any. It counts
 // whole periods from `due`, and not from `now`, so that the timer doesn't drift.
 pub fn Schedule.remaining_after(self, now: Moment) -> Schedule? {
+  spec next = @opened_by(now)
+
+  claim (result is not none) == @has_occurrence(next)
+  claim if result is some(rest) {
+    rest.due.micros() == @due_micros(next)
+      and rest == Schedule { ..self, due: rest.due }
+      and not rest.has_opened(0, now)
+  }
+
   if now < @opens() { return self }
   period = try @period
   due = try Moment.checked_from_micros(@due.micros() + period.micros() * @opened_by(now))
   Schedule { ..self, due }
+}
+
+// Claims describe occurrence n, counting from 0, in these terms. Their arithmetic is exact.
+
+pub spec fn Schedule.due_micros(self, n: Int) -> Int {
+  if @period is some(period) { @due.micros() + period.micros() * n } else { @due.micros() }
+}
+
+pub spec fn Schedule.has_occurrence(self, n: Int) -> Bool {
+  n == 0 or (n > 0 and @period is not none and @due_micros(n) <= 1 << 59)
+}
+
+pub spec fn Schedule.has_opened(self, n: Int, now: Moment) -> Bool {
+  @due_micros(n) - @early.micros() <= now.micros()
+}
+
+pub spec fn Schedule.has_closed(self, n: Int, now: Moment) -> Bool {
+  @due_micros(n) + @late.micros() < now.micros()
 }
