@@ -15,8 +15,37 @@ pub type Timetable<K: Key + Copy + Owned> {
   deferrable_openings: Index<K>,
   next_serial: Int = 0,
 }
+  claim @waking_openings.is_valid() and @waking_closings.is_valid()
+  claim @deferrable_openings.is_valid()
+  // Each row is in the indexes for its kind.
+  claim every key, row in @rows {
+    row.serial < @next_serial
+      and if row.schedule.is_deferrable {
+        @deferrable_openings.get(row.opening()) == key
+      } else {
+        @waking_openings.get(row.opening()) == key and @waking_closings.get(row.closing()) == key
+      }
+  }
+  // The indexes have nothing else.
+  claim every entry in @waking_openings.entries() {
+    @rows.get(entry.value) is some(row)
+      and row.opening() == entry.key
+      and not row.schedule.is_deferrable
+  }
+  claim every entry in @waking_closings.entries() {
+    @rows.get(entry.value) is some(row)
+      and row.closing() == entry.key
+      and not row.schedule.is_deferrable
+  }
+  claim every entry in @deferrable_openings.entries() {
+    @rows.get(entry.value) is some(row)
+      and row.opening() == entry.key
+      and row.schedule.is_deferrable
+  }
 
 pub fn Timetable.new() -> Timetable<K> {
+  claim every key: K { result.get(key) is none }
+
   Timetable {
     rows: Map(),
     waking_openings: SortedMap.new(),
@@ -28,6 +57,9 @@ pub fn Timetable.new() -> Timetable<K> {
 pub fn Timetable.get(self, key: K) -> Schedule? { @rows.get(key)?.schedule }
 
 pub fn Timetable.put(edit self, key: K, schedule: Schedule) {
+  claim @get(key) == schedule
+  claim every other: K { other == key or @get(other) == (old self).get(other) }
+
   _ = @remove(key)
   row = Row { schedule, serial: @next_serial }
   @next_serial += 1
@@ -41,6 +73,9 @@ pub fn Timetable.put(edit self, key: K, schedule: Schedule) {
 }
 
 pub fn Timetable.remove(edit self, key: K) -> Schedule? {
+  claim result == (old self).get(key) and @get(key) is none
+  claim every other: K { other == key or @get(other) == (old self).get(other) }
+
   row = try @rows.swap_remove(key)
   if row.schedule.is_deferrable {
     _ = @deferrable_openings.remove(row.opening())
@@ -54,18 +89,40 @@ pub fn Timetable.remove(edit self, key: K) -> Schedule? {
 
 // Returns the waking timer whose window closes first, and when it closes.
 pub fn Timetable.first_closing(self) -> (K, Moment)? {
+  claim if result is some((key, closes)) { @get_waking(key)?.closes() == closes }
+  claim every key: K {
+    if @get_waking(key) is some(schedule) {
+      result is some((_, closes)) and closes <= schedule.closes()
+    }
+  }
+
   entry = try @waking_closings.first()
   (entry.value, entry.key.0)
 }
 
 // Returns the last time, up to `limit`, at which a waking timer's window opens.
 pub fn Timetable.last_opening(self, limit: Moment) -> Moment? {
+  claim if result is some(opens) { opens <= limit }
+  claim every key: K {
+    if @get_waking(key) is some(schedule) and schedule.opens() <= limit {
+      result is some(opens) and schedule.opens() <= opens
+    }
+  }
+
   var earlier = @waking_openings.iter().at_most((limit, @next_serial)).descending()
   earlier.next()?.key.0
 }
 
 // Returns a timer whose window has opened, if there is one.
 pub fn Timetable.find_opened(self, now: Moment) -> K? {
+  claim if result is some(key) {
+    @get(key) is some(schedule) and schedule.has_opened(0, now)
+  } else {
+    every key: K {
+      if @get(key) is some(schedule) { not schedule.has_opened(0, now) }
+    }
+  }
+
   first_by(@waking_openings, now) else first_by(@deferrable_openings, now)
 }
 
@@ -77,3 +134,7 @@ fn first_by<K: Copy + Owned>(index: Index<K>, now: Moment) -> K? {
 fn Row.opening(self) -> (Moment, Int) { (@schedule.opens(), @serial) }
 
 fn Row.closing(self) -> (Moment, Int) { (@schedule.closes(), @serial) }
+
+pub spec fn Timetable.get_waking(self, key: K) -> Schedule? {
+  if @get(key) is some(schedule) and not schedule.is_deferrable { schedule } else { none }
+}
