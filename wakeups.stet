@@ -58,14 +58,26 @@ pub data Totals {
 // wakeup is asked for that long before a window closes, or as near to that as costs no extra
 // wakeup.
 pub fn Scheduler.new(lead: Tolerance = 0s) -> Scheduler<K> {
+  claim every key: K { result.get(key) is none }
+
   Scheduler { timetable: Timetable.new(), lead }
 }
 
 // Sets a timer, replacing any that has the same key. The next wakeup may now be sooner.
-pub fn Scheduler.set(edit self, key: K, schedule: Schedule) { @timetable.put(key, schedule) }
+pub fn Scheduler.set(edit self, key: K, schedule: Schedule) {
+  claim @get(key) == schedule
+  claim every other: K { other == key or @get(other) == (old self).get(other) }
+
+  @timetable.put(key, schedule)
+}
 
 // Removes a timer, and returns its schedule if it was set.
-pub fn Scheduler.cancel(edit self, key: K) -> ignorable Schedule? { @timetable.remove(key) }
+pub fn Scheduler.cancel(edit self, key: K) -> ignorable Schedule? {
+  claim result == (old self).get(key) and @get(key) is none
+  claim every other: K { other == key or @get(other) == (old self).get(other) }
+
+  @timetable.remove(key)
+}
 
 // Returns the schedule of a timer that has yet to fire. Its `due` is that of the next occurrence.
 pub fn Scheduler.get(self, key: K) -> Schedule? { @timetable.get(key) }
@@ -73,6 +85,29 @@ pub fn Scheduler.get(self, key: K) -> Schedule? { @timetable.get(key) }
 // Says when to wake next, or returns none if no timer needs a wakeup. If that time has passed, wake
 // at once.
 pub fn Scheduler.next_wakeup(self) -> Alarm<K>? {
+  // The wakeup comes in time for every waking timer.
+  claim every key: K {
+    if @get_waking(key) is some(schedule) {
+      result is some(alarm) and not schedule.has_closed(0, alarm.at)
+    }
+  }
+
+  // It's forced by a waking timer, whose window is open and closes within the lead.
+  claim if result is some(alarm) {
+    @get_waking(alarm.forced_by) is some(cause)
+      and cause.has_opened(0, alarm.at)
+      and cause.closes() - alarm.at <= @lead
+  }
+
+  // No waking timer closes sooner than that one, and waiting longer wouldn't gather any more.
+  claim if result is some(alarm) and @get(alarm.forced_by) is some(cause) {
+    every key: K {
+      if @get_waking(key) is some(other) {
+        cause.closes() <= other.closes() and not (alarm.at < other.opens() <= cause.closes())
+      }
+    }
+  }
+
   // Waiting until the first window closes lets as many others open as can.
   (forced_by, deadline) = try @timetable.first_closing()
 
@@ -84,9 +119,45 @@ pub fn Scheduler.next_wakeup(self) -> Alarm<K>? {
 // Fires every timer whose window has opened. Call it when `next_wakeup` says to, and whenever else
 // the device is awake, since timers that fire then need no wakeup of their own.
 pub fn Scheduler.wake(edit self, now: Moment) -> Wakeup<K> {
+  // Nothing fires before its window opens.
+  claim every firing in result.fired { (old self).may_fire(firing, now) }
+
+  // Every timer whose window has opened fires, and only once.
+  claim every key: K {
+    if (old self).get(key) is some(schedule) and schedule.has_opened(0, now) {
+      result.fired.count(firing => firing.key == key) == 1
+    }
+  }
+
+  // All that's left is the occurrences that haven't opened.
+  claim every key: K { @get(key) == (old self).get(key)?.remaining_after(now) }
+
+  // A caller who wakes when told, or sooner, misses no waking timer's window.
+  claim if (old self).next_wakeup() is some(alarm) and now <= alarm.at {
+    every firing in result.fired {
+      firing.missed == 0 or (old self).get_waking(firing.key) is none
+    }
+  }
+
+  claim if (old self).next_wakeup() is some(alarm) and alarm.at <= now {
+    result.forced_by == alarm.forced_by and @totals.wakeups == old @totals.wakeups + 1
+  } else {
+    result.forced_by is none and @totals.wakeups == old @totals.wakeups
+  }
+
   forced_by = @forcing_timer(now)
   var fired = List<Firing<K>>(), saved: i128 = 0
   while @timetable.find_opened(now) is some(key) {
+    invariant every firing in fired { (old self).may_fire(firing, now) }
+    invariant every other: K {
+      if fired.count(firing => firing.key == other) == 0 {
+        @get(other) == (old self).get(other)
+      } else {
+        fired.count(firing => firing.key == other) == 1
+          and @get(other) == (old self).get(other)?.remaining_after(now)
+      }
+    }
+
     schedule = @timetable.remove(key) else panic("an indexed timer is in the table")
     if schedule.remaining_after(now) is some(rest) { @timetable.put(key, rest) }
 
@@ -124,4 +195,15 @@ fn firing_of<K: Copy + Owned>(key: K, schedule: Schedule, now: Moment) -> Firing
 // That one is its timer's first, so if any were missed it's among them.
 fn Firing.wakeups_saved<K: Key + Owned>(self, forced_by: K?) -> Int {
   if forced_by == @key and @missed == 0 { @occurrences - 1 } else { @occurrences - @missed }
+}
+
+pub spec fn Scheduler.get_waking(self, key: K) -> Schedule? { @timetable.get_waking(key) }
+
+// The firing is of a timer that's set, and holds exactly the occurrences that have opened.
+spec fn Scheduler.may_fire(self, firing: Firing<K>, now: Moment) -> Bool {
+  @get(firing.key) is some(schedule)
+    and schedule.has_opened(0, now)
+    and firing.due == schedule.due
+    and firing.occurrences == schedule.opened_by(now)
+    and firing.missed == schedule.closed_before(now)
 }
