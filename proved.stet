@@ -1,0 +1,83 @@
+// Laws about whole runs. Each is a function that makes the real calls, and is only here for its
+// proof.
+
+import ./wakeups { Schedule, Scheduler }
+
+// Wakes whenever it's told to until no waking timer is left, and returns the number of wakeups. For
+// one-time timers, no rival plan that hits every window has fewer.
+pub fn count_wakeups(edit timers: Scheduler<Int>, rival: [Moment]) -> Int {
+  spec is_fair_rival = are_one_time(old timers) and hits_every_window(rival, old timers)
+
+  claim if is_fair_rival { result <= rival.size }
+
+  // Each wakeup is forced by a timer that opens after the previous one's closed. So those windows
+  // don't overlap, and the rival needs a different time in each.
+  var wakeups = 0
+  spec var reached: Moment? = none
+  while timers.next_wakeup() is some(alarm) {
+    invariant if is_fair_rival { are_one_time(timers) and hits_every_window(rival, timers) }
+    invariant if is_fair_rival {
+      every key: Int {
+        if timers.get_waking(key) is some(schedule) { not is_reached(schedule.opens(), reached) }
+      }
+    }
+
+    invariant if is_fair_rival { wakeups <= rival.count(time => is_reached(time, reached)) }
+
+    spec reached = timers.get(alarm.forced_by)?.closes()
+    _ = timers.wake(alarm.at)
+    wakeups += 1
+  }
+
+  wakeups
+}
+
+spec fn are_one_time(timers: Scheduler<Int>) -> Bool {
+  every key: Int {
+    if timers.get_waking(key) is some(schedule) { schedule.period is none }
+  }
+}
+
+spec fn hits_every_window(times: [Moment], timers: Scheduler<Int>) -> Bool {
+  every key: Int {
+    if timers.get_waking(key) is some(schedule) {
+      any time in times {
+        schedule.due - schedule.early <= time <= schedule.due + schedule.late
+      }
+    }
+  }
+}
+
+spec fn is_reached(time: Moment, reached: Moment?) -> Bool {
+  reached is some(last) and time <= last
+}
+
+// Sets a timer, wakes at any times at all, and returns how many of its occurrences fired. Its next
+// occurrence is then due exactly that many periods after its first, with the same tolerances.
+pub fn count_occurrences(
+  edit timers: Scheduler<Text>,
+  key: Text,
+  schedule: Schedule,
+  times: [Moment],
+) -> Int {
+  claim has_advanced(schedule, result, timers.get(key))
+
+  timers.set(key, schedule)
+  var occurrences = 0
+  for now in times {
+    invariant occurrences >= 0 and has_advanced(schedule, occurrences, timers.get(key))
+
+    if timers.wake(now).fired.first_where(firing => firing.key == key) is some(firing) {
+      occurrences += firing.occurrences
+    }
+  }
+
+  occurrences
+}
+
+spec fn has_advanced(first: Schedule, periods: Int, current: Schedule?) -> Bool {
+  next = current else return not first.has_occurrence(periods)
+  first.has_occurrence(periods)
+    and next.due.micros() == first.due_micros(periods)
+    and next == Schedule { ..first, due: next.due }
+}
