@@ -6,6 +6,9 @@ const end_of_time = Moment.epoch() + 1us * (1 << 59)
 pub type Tolerance = Duration where it >= 0s
 pub type Period = Duration where it > 0s
 
+// A number of occurrences, which may be too large for a Size.
+pub type Count = Int where it >= 0
+
 // A timer's window runs from `due - early` to `due + late`, and includes both ends.
 pub data Schedule {
   due: Moment,
@@ -24,8 +27,7 @@ pub fn Schedule.opens(self) -> Moment { @due - @early }
 pub fn Schedule.closes(self) -> Moment { @due + @late }
 
 // Counts the occurrences whose windows have opened, including those that have closed since.
-pub fn Schedule.opened_by(self, now: Moment) -> Int {
-  claim result >= 0
+pub fn Schedule.opened_by(self, now: Moment) -> Count {
   claim every n: Int {
     (0 <= n < result) == (@has_occurrence(n) and @has_opened(n, now))
   }
@@ -34,8 +36,8 @@ pub fn Schedule.opened_by(self, now: Moment) -> Int {
 }
 
 // Counts the occurrences whose windows have closed.
-pub fn Schedule.closed_before(self, now: Moment) -> Int {
-  claim 0 <= result <= @opened_by(now)
+pub fn Schedule.closed_before(self, now: Moment) -> Count {
+  claim result <= @opened_by(now)
   claim every n: Int {
     (0 <= n < result) == (@has_occurrence(n) and @has_closed(n, now))
   }
@@ -44,15 +46,14 @@ pub fn Schedule.closed_before(self, now: Moment) -> Int {
 }
 
 // This takes a number, since a wide tolerance can put the time outside a Moment's range.
-fn Schedule.due_by(self, micros: Int) -> Int {
-  claim result >= 0
+fn Schedule.due_by(self, micros: Int) -> Count {
   claim every n: Int {
     (0 <= n < result) == (@has_occurrence(n) and @due_micros(n) <= micros)
   }
 
-  elapsed = min(micros, end_of_time.micros()) - @due.micros()
-  if elapsed < 0 { return 0 }
+  if micros < @due.micros() { return 0 }
   period = @period else return 1
+  elapsed = min(micros, end_of_time.micros()) - @due.micros()
   elapsed / period.micros() + 1
 }
 

@@ -59,6 +59,9 @@ pub fn Timetable.get(self, key: K) -> Schedule? { @rows.get(key)?.schedule }
 pub fn Timetable.put(edit self, key: K, schedule: Schedule) {
   claim @get(key) == schedule
   claim every other: K { other == key or @get(other) == (old self).get(other) }
+  claim every now: Moment {
+    schedule.has_opened(0, now) or @count_opened(now) <= (old self).count_opened(now)
+  }
 
   _ = @remove(key)
   row = Row { schedule, serial: @next_serial }
@@ -75,6 +78,11 @@ pub fn Timetable.put(edit self, key: K, schedule: Schedule) {
 pub fn Timetable.remove(edit self, key: K) -> Schedule? {
   claim result == (old self).get(key) and @get(key) is none
   claim every other: K { other == key or @get(other) == (old self).get(other) }
+  claim every now: Moment {
+    @count_opened(now)
+      == (old self).count_opened(now)
+        - (if result is some(removed) and removed.has_opened(0, now) { 1 } else { 0 })
+  }
 
   row = try @rows.swap_remove(key)
   if row.schedule.is_deferrable {
@@ -137,4 +145,8 @@ fn Row.closing(self) -> (Moment, Int) { (@schedule.closes(), @serial) }
 
 pub spec fn Timetable.get_waking(self, key: K) -> Schedule? {
   if @get(key) is some(schedule) and not schedule.is_deferrable { schedule } else { none }
+}
+
+pub spec fn Timetable.count_opened(self, now: Moment) -> Int {
+  @rows.values().count(row => row.schedule.has_opened(0, now))
 }

@@ -5,12 +5,15 @@
 
 pub module
 
+must only panic explicitly
+
 import ./schedule as schedules
 import ./timetable { Timetable }
 
 pub type Schedule = schedules.Schedule
 pub type Tolerance = schedules.Tolerance
 pub type Period = schedules.Period
+pub type Count = schedules.Count
 
 // A set of timers. Each has a key of the caller's choosing, such as a name or a case of a variant.
 pub type Scheduler<K: Key + Copy + Owned> {
@@ -28,9 +31,9 @@ pub data Firing<K: Owned> {
   key: K,
   // When the first of the occurrences was due.
   due: Moment,
-  occurrences: Int,
+  occurrences: Count,
   // How many of their windows had already closed.
-  missed: Int,
+  missed: Count,
 }
 
 // The report on one call of `wake`.
@@ -119,6 +122,8 @@ pub fn Scheduler.next_wakeup(self) -> Alarm<K>? {
 // Fires every timer whose window has opened. Call it when `next_wakeup` says to, and whenever else
 // the device is awake, since timers that fire then need no wakeup of their own.
 pub fn Scheduler.wake(edit self, now: Moment) -> Wakeup<K> {
+  claim terminates
+
   // Nothing fires before its window opens.
   claim every firing in result.fired { (old self).may_fire(firing, now) }
 
@@ -148,6 +153,7 @@ pub fn Scheduler.wake(edit self, now: Moment) -> Wakeup<K> {
   forced_by = @forcing_timer(now)
   var fired = List<Firing<K>>(), saved: i128 = 0
   while @timetable.find_opened(now) is some(key) {
+    decreases @timetable.count_opened(now)
     invariant every firing in fired { (old self).may_fire(firing, now) }
     invariant every other: K {
       if fired.count(firing => firing.key == other) == 0 {
@@ -172,7 +178,7 @@ pub fn Scheduler.wake(edit self, now: Moment) -> Wakeup<K> {
   }
 
   if forced_by is not none { @totals.wakeups += 1 }
-  @totals.saved += saved
+  @totals.saved = @totals.saved.checked_add(saved) else panic("fewer than 2^127 wakeups are saved")
   fired.sort_by(firing => firing.due)
   Wakeup { forced_by, fired, saved }
 }
