@@ -9,6 +9,7 @@ pub fn count_wakeups(edit timers: Scheduler<Int>, rival: [Moment]) -> Int {
   spec is_fair_rival = are_one_time(old timers) and hits_every_window(rival, old timers)
 
   claim if is_fair_rival { result <= rival.size }
+  claim timers.next_wakeup() is none and timers.totals.wakeups == old timers.totals.wakeups + result
 
   // Each wakeup is forced by a timer that opens after the previous one's closed. So those windows
   // don't overlap, and the rival needs a different time in each.

@@ -22,9 +22,17 @@ pub data Schedule {
   is_deferrable: Bool = false,
 }
 
-pub fn Schedule.opens(self) -> Moment { @due - @early }
+pub fn Schedule.opens(self) -> Moment {
+  claim every now: Moment { (result <= now) == @has_opened(0, now) }
 
-pub fn Schedule.closes(self) -> Moment { @due + @late }
+  @due - @early
+}
+
+pub fn Schedule.closes(self) -> Moment {
+  claim every now: Moment { (result < now) == @has_closed(0, now) }
+
+  @due + @late
+}
 
 // Counts the occurrences whose windows have opened, including those that have closed since.
 pub fn Schedule.opened_by(self, now: Moment) -> Count {
