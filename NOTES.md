@@ -1,10 +1,30 @@
 # Notes
 
-## Rules that must always hold
-1. My timer never fires before its window opens.
-2. If I wake when I'm told to, none of my waking timers misses its window.
-3. A fixed set of one-time timers wakes my device as few times as is possible.
-4. My repeating timer never drifts, however early or late it fires.
-5. A deferrable timer never wakes my device.
-6. A wakeup releases everything whose window has opened. Nothing is lost, and nothing fires twice.
-7. The report names the timer that forced the wakeup, and counts no saving that wasn't made.
+## Open questions about the spec
+- **What is a saving measured against?** We compare with one wakeup for each occurrence of a waking
+  timer, even if two are due at the same instant. Missed occurrences aren't savings, and deferrable
+  ones are counted separately.
+- **What if no wakeup falls in a deferrable timer's window?** It fires at the next one, marked as
+  missed. Dropping it would lose work.
+- **What if a repeating timer's windows overlap?** Every open occurrence is eligible, so they fire
+  together, with a count. A timer that repeats every 10m and may be 10m late wakes the device every
+  20m, given no lead.
+- **Can a caller wake exactly when told?** A real one can't, so we added an optional lead. Where the
+  lead and the fewest wakeups conflict, the fewest wakeups win, so windows that barely overlap leave
+  a slow device little room.
+
+
+
+## Other rules
+- Timers come out of a wakeup in order of their due times.
+- If several windows close together, the timer that has waited longest, since it was set or last
+  fired, is the one that forces the wakeup.
+- A waking timer can be set after its window has closed. The next wakeup is then in the past, which
+  means "wake at once", and the timer fires as missed.
+- A call of `wake` before the time that was asked for has no `forced_by`, and isn't counted in
+  `totals.wakeups`. Every waking occurrence that it fires is a saving.
+- If the clock is set back, nothing fires again, and timers wait for the clock to reach them.
+- The lead is only cut short for a timer's next occurrence. So it can separate two occurrences of
+  one repeating timer whose windows overlap.
+- A repeating timer ends when its next due time would be past the last Moment, about 18,000 years
+  after 1970.
