@@ -21,6 +21,7 @@ pub type Scheduler<K: Key + Copy + Owned> {
   pub readonly lead: Tolerance,
   pub readonly totals: Totals = Totals {},
 }
+  claim every pub method { @lead == old @lead }
 
 // When to wake, and the timer that can't wait any longer.
 pub data Alarm<K: Owned> { at: Moment, forced_by: K }
@@ -61,6 +62,7 @@ pub data Totals {
 // wakeup is asked for that long before a window closes, or as near to that as costs no extra
 // wakeup.
 pub fn Scheduler.new(lead: Tolerance = 0s) -> Scheduler<K> {
+  claim result.lead == lead
   claim every key: K { result.get(key) is none }
 
   Scheduler { timetable: Timetable.new(), lead }
