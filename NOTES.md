@@ -13,7 +13,22 @@
   lead and the fewest wakeups conflict, the fewest wakeups win, so windows that barely overlap leave
   a slow device little room.
 
-
+## Rules that must always hold
+- No timer fires before its window opens.
+- A wakeup fires every occurrence whose window has opened, and no occurrence ever fires twice.
+- A caller who wakes when told, or sooner, misses no window of a waking timer that was set before
+  the window closed, whatever else is set or canceled.
+- A deferrable timer never forces a wakeup. The timer that's named is a waking one whose window
+  closes first.
+- A wakeup comes the whole lead before that window closes, unless a waking timer that can share it
+  opens later.
+- After a wakeup, the next one is at a later time, so the device never spins.
+- A fixed set of one-time timers is finished in the fewest wakeups possible.
+- A repeating timer never drifts: its occurrences are whole periods after its first due time.
+- `saved` counts the waking occurrences that fired in their windows without forcing the wakeup, and
+  `free_rides` counts the deferrable occurrences that fired.
+- `totals` starts at zero, and only `wake` changes it.
+- Setting or canceling a timer leaves the others alone.
 
 ## Other rules
 - Timers come out of a wakeup in order of their due times.
