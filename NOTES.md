@@ -31,9 +31,13 @@
 - Setting or canceling a timer leaves the others alone.
 
 ## Other rules
-- Timers come out of a wakeup in order of their due times.
+- Timers come out of a wakeup in order of their due times. Among equal due times, waking timers come
+  before deferrable ones, then the window that opened first, and then the timer that has waited
+  longest.
 - If several windows close together, the timer that has waited longest, since it was set or last
-  fired, is the one that forces the wakeup.
+  fired, is the one that forces the wakeup. Of timers that last fired in the same wakeup, the one
+  whose window had opened first counts as having waited longer. If those opened together, the timers
+  keep the order that they had.
 - A waking timer can be set after its window has closed. The next wakeup is then in the past, which
   means "wake at once", and the timer fires as missed.
 - A call of `wake` before the time that was asked for has no `forced_by`, and isn't counted in

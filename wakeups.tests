@@ -64,6 +64,48 @@ test "when windows close together, the timer that has waited longest forces the 
   expect timers.next_wakeup()?.forced_by == "older"
 }
 
+test "a timer that's set again starts its wait again" {
+  var timers = Scheduler<Text>.new()
+  for key in ["reset", "untouched", "reset"] { timers.set(key, window(1m, 5m)) }
+  expect timers.next_wakeup()?.forced_by == "untouched"
+}
+
+test "a timer that fires starts its wait again" {
+  var timers = Scheduler<Text>.new()
+  timers.set("poll", Schedule { due: start + 10m, period: 10m })
+  timers.set("set before it fired", window(15m, 20m))
+  expect timers.keys_fired_at(10m) == ["poll"]
+  timers.set("set after it fired", window(15m, 20m))
+  expect timers.next_wakeup() == Alarm { at: start + 20m, forced_by: "set before it fired" }
+  timers.cancel("set before it fired")
+  expect timers.next_wakeup() == Alarm { at: start + 20m, forced_by: "poll" }
+}
+
+test "of timers that fired together, the one that had opened first has waited longer" {
+  var timers = Scheduler<Text>.new()
+  timers.set("narrow", Schedule { due: start + 10m, period: 10m })
+  timers.set("wide", Schedule { due: start + 10m, early: 1m, period: 10m })
+  expect timers.wake(start + 10m).forced_by == "narrow"
+  expect timers.wake(start + 20m).forced_by == "wide"
+}
+
+test "equal due times go by kind, then by opening, and then by the longest wait" {
+  due = start + 5m
+  var timers = Scheduler<Text>.new()
+  timers.set("deferrable", Schedule { due, early: 2m, is_deferrable: true })
+  timers.set("older", Schedule { due, late: 1m })
+  timers.set("newer", Schedule { due })
+  timers.set("opens first", Schedule { due, early: 1m })
+  expect timers.keys_fired_at(5m) == ["opens first", "older", "newer", "deferrable"]
+}
+
+test "many timers with the same schedule fire in the order that they were set, every time" {
+  keys = List.filled_by(2000, at => at * 7 % 2000)
+  var timers = Scheduler<Int>.new()
+  for key in keys { timers.set(key, Schedule { due: start, period: 1m }) }
+  for beat in 0..3 { expect timers.keys_fired_at(1m * beat) == keys }
+}
+
 type Job = backup | retry(Int)
 
 test "a timer can be moved or canceled by its key" {

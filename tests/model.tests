@@ -1,7 +1,8 @@
-// Compares the package with a slow model that's written from SPEC.md. The model works in whole
-// microseconds, looks at one occurrence at a time, and uses none of the package's arithmetic.
+// Compares the package with a slow model that's written from SPEC.md and NOTES.md. The model works
+// in whole microseconds, looks at one occurrence at a time, and uses none of the package's
+// arithmetic.
 
-import wakeups { Firing, Schedule, Scheduler, Totals, Wakeup }
+import wakeups { Alarm, Firing, Schedule, Scheduler, Totals, Wakeup }
 
 // The ranges are small, so that windows often overlap and tie.
 type Name = Int where 0 <= it <= 4
@@ -14,6 +15,7 @@ data Setting { first_due: Tick, early: Span, late: Span, period: Span, is_deferr
 
 data Pending { name: Int, setting: Setting, times_fired: Int = 0 }
 
+// The timer that has waited longest is first.
 data Model { timers: List<Pending> = [], totals: Totals = Totals {} }
 
 fn moment(tick: Int) -> Moment { Moment.epoch() + 1us * tick }
@@ -36,18 +38,29 @@ fn Pending.schedule(self) -> Schedule {
   }
 }
 
-// Returns when to wake, and the timers that could fairly be blamed for it.
-fn Model.alarm(self, lead: Int) -> (Int, List<Int>)? {
+fn Model.alarm(self, lead: Int) -> Alarm<Int>? {
   waking = @timers.filter(timer => not timer.setting.is_deferrable)
   deadline = try waking.map(timer => timer.closes()).min()
+  cause = try waking.first_where(timer => timer.closes() == deadline)
   var at = deadline
   while deadline - at < lead and not waking.any(timer => timer.opens() == at) { at -= 1 }
-  (at, waking.filter(timer => timer.closes() == deadline).map(timer => timer.name))
+  Alarm { at: moment(at), forced_by: cause.name }
 }
 
-fn Model.wake(edit self, now: Int, forced_by: Int?) -> Wakeup<Int> {
+fn Model.wake(edit self, lead: Int, now: Int) -> Wakeup<Int> {
+  forced_by: Int? = if @alarm(lead) is some(alarm) and alarm.at <= moment(now) {
+    alarm.forced_by
+  } else {
+    none
+  }
+
+  // Sorts are stable, so timers that tie stay in order of how long they've waited.
+  var opened = @timers.filter(timer => timer.opens() <= now)
+  opened.sort_by(timer => (timer.setting.is_deferrable, timer.opens()))
+  @timers.retain(timer => timer.opens() > now)
+
   var fired = List<Firing<Int>>(), saved = 0
-  for edit timer in @timers {
+  for edit timer in opened {
     var firing = Firing { key: timer.name, due: moment(timer.due()), occurrences: 0, missed: 0 }
     while not timer.is_finished() and timer.opens() <= now {
       is_missed = timer.closes() < now
@@ -63,33 +76,22 @@ fn Model.wake(edit self, now: Int, forced_by: Int?) -> Wakeup<Int> {
       timer.times_fired += 1
     }
 
-    if firing.occurrences > 0 { fired.push(firing) }
+    fired.push(firing)
+    if not timer.is_finished() { @timers.push(timer) }
   }
 
-  @timers.retain(timer => not timer.is_finished())
   if forced_by is not none { @totals.wakeups += 1 }
   @totals.saved += saved
-  Wakeup { forced_by, fired, saved }
+  Wakeup { forced_by, fired: fired.sorted_by(firing => firing.due), saved }
 }
 
-fn wake_both(edit timers: Scheduler<Int>, edit model: Model, now: Int) -> Wakeup<Int> {
+fn wake_both(edit timers: Scheduler<Int>, edit model: Model, lead: Int, now: Int) -> Wakeup<Int> {
   wakeup = timers.wake(moment(now))
-  if model.alarm(timers.lead.micros()) is some((at, causes)) and at <= now {
-    expect wakeup.forced_by is some(name) and causes.has(name)
-  } else {
-    expect wakeup.forced_by is none
-  }
-
-  expected = model.wake(now, wakeup.forced_by)
-  expect wakeup.saved == expected.saved
-  expect by_key(wakeup.fired) == by_key(expected.fired)
-  expect wakeup.fired.map(firing => firing.due).is_sorted()
+  expect wakeup == model.wake(lead, now)
   wakeup
 }
 
-fn by_key(fired: [Firing<Int>]) -> List<Firing<Int>> { fired.sorted_by(firing => firing.key) }
-
-test "it agrees with the model" (lead: Span, steps: List<Step>) {
+fn compare_with_model(lead: Span, steps: [Step]) {
   var timers = Scheduler<Int>.new(lead: 1us * lead), model = Model {}
   for step in steps {
     match step {
@@ -102,20 +104,46 @@ test "it agrees with the model" (lead: Span, steps: List<Step>) {
         expect (timers.cancel(name) is not none) == model.timers.any(timer => timer.name == name)
         model.timers.retain(timer => timer.name != name)
       }
-      :wake_at(now) => _ = wake_both(edit timers, edit model, now)
+      :wake_at(now) => _ = wake_both(edit timers, edit model, lead, now)
       :wake_when_told => if timers.next_wakeup() is some(alarm) {
         deferrable =
           model.timers.filter(timer => timer.setting.is_deferrable).map(timer => timer.name)
-        wakeup = wake_both(edit timers, edit model, alarm.at.micros())
+        wakeup = wake_both(edit timers, edit model, lead, alarm.at.micros())
         expect wakeup.fired.any(firing => firing.key == alarm.forced_by)
         expect wakeup.fired.all(firing => firing.missed == 0 or deferrable.has(firing.key))
       }
     }
 
-    expect timers.next_wakeup()?.at == model.alarm(lead).map(((at, _)) => moment(at))
+    expect timers.next_wakeup() == model.alarm(lead)
     expect timers.totals == model.totals
     for name in 0..=4 {
       expect timers.get(name) == model.timers.first_where(timer => timer.name == name)?.schedule()
+    }
+  }
+}
+
+test "it agrees with the model" (lead: Span, steps: List<Step>) { compare_with_model(lead, steps) }
+
+// Random steps seldom make two repeating timers tie after they've fired, so this tries every pair
+// of small timers.
+test "it breaks ties as the model does" {
+  var settings = List<Setting>()
+  for first_due in 0..=2 {
+    for (early, late) in [(0, 0), (0, 1), (1, 0), (1, 1)] {
+      for period in 0..=3 {
+        for is_deferrable in [false, true] {
+          settings.push(Setting { first_due, early, late, period, is_deferrable })
+        }
+      }
+    }
+  }
+
+  wakeups = List.filled(4, Step.wake_when_told)
+  for first in settings {
+    for second in settings {
+      // The keys are in the opposite order, so that they can't be what breaks a tie.
+      sets: List<Step> = [:set(1, first), :set(0, second)]
+      compare_with_model(0, sets + wakeups)
     }
   }
 }
