@@ -83,7 +83,8 @@ saves nothing. Deferrable timers would never have woken the device, so they coun
 ## What's proved
 
 - No timer fires before its window opens.
-- A wakeup fires every occurrence whose window has opened, exactly once, and leaves the rest set.
+- A wakeup fires every occurrence whose window has opened, exactly once and in order of the
+  timers' due times, and leaves the rest set.
 - A caller who wakes when told, or sooner, misses no waking timer's window.
 - A deferrable timer never forces a wakeup. The timer that's named is a waking one whose window
   closes first, and the wakeup is within the lead of that.
@@ -91,13 +92,15 @@ saves nothing. Deferrable timers would never have woken the device, so they coun
   wakeups, whatever the lead is (proved.stet).
 - Whenever you wake, a repeating timer that has had n occurrences is next due exactly n periods
   after its first (proved.stet).
+- Each wakeup's `saved` is exactly the waking occurrences that fired in their windows, less the one
+  that forced it, and is never negative. `totals` starts at zero, and only `wake` changes it, by
+  adding that wakeup's savings, its deferrable occurrences, and one wakeup if it was forced.
 - Setting or canceling a timer leaves the others alone, `wake` always ends, and no time, tolerance
   or period makes the arithmetic on times overflow.
 
 The proofs are checked for particular key types: the one about drift for Text, and the rest at least
 for Int.
 
-`saved`, `free_rides`, the order of `fired`, how ties are broken, and that the whole lead is used
-where it can be, are only tested, by examples and against a slow model (tests/model.tests). That
-the running counters don't overflow, and that two lookups in the indexes find a timer, are checked
-at run time.
+How ties are broken, and that the whole lead is used where it can be, are only tested, by examples
+and against a slow model (tests/model.tests). That the running counters don't overflow, and that two
+lookups in the indexes find a timer, are checked at run time.

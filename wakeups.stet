@@ -22,6 +22,7 @@ pub type Scheduler<K: Key + Copy + Owned> {
   pub readonly totals: Totals = Totals {},
 }
   claim every pub method { @lead == old @lead }
+  claim every pub method except [wake] { @totals == old @totals }
 
 // When to wake, and the timer that can't wait any longer.
 pub data Alarm<K: Owned> { at: Moment, forced_by: K }
@@ -63,6 +64,7 @@ pub data Totals {
 // wakeup.
 pub fn Scheduler.new(lead: Tolerance = 0s) -> Scheduler<K> {
   claim result.lead == lead
+  claim result.totals == Totals { wakeups: 0, saved: 0, free_rides: 0 }
   claim every key: K { result.get(key) is none }
 
   Scheduler { timetable: Timetable.new(), lead }
@@ -152,6 +154,18 @@ pub fn Scheduler.wake(edit self, now: Moment) -> Wakeup<K> {
     result.forced_by is none and @totals.wakeups == old @totals.wakeups
   }
 
+  // Each waking occurrence that fires in its window would have needed a wakeup of its own. The one
+  // that forced this wakeup did need it.
+  spec forced_in_time = (old self).is_in_time(result.forced_by, now)
+  claim result.saved
+    == result.fired.sum(firing => (old self).waking_hits(firing)) - Int(forced_in_time)
+  claim result.saved >= 0 and @totals.saved == old @totals.saved + result.saved
+
+  claim @totals.free_rides
+    == old @totals.free_rides + result.fired.sum(firing => (old self).free_rides(firing))
+
+  claim every at in 1..result.fired.size { result.fired[at - 1].due <= result.fired[at].due }
+
   forced_by = @forcing_timer(now)
   var fired = List<Firing<K>>(), saved: i128 = 0
   while @timetable.find_opened(now) is some(key) {
@@ -165,6 +179,18 @@ pub fn Scheduler.wake(edit self, now: Moment) -> Wakeup<K> {
           and @get(other) == (old self).get(other)?.remaining_after(now)
       }
     }
+
+    invariant saved >= 0
+    invariant saved
+      == fired.sum(firing => (old self).waking_hits(firing))
+        - if (old self).is_in_time(forced_by, now) {
+          fired.count(firing => forced_by == firing.key)
+        } else {
+          0
+        }
+
+    invariant @totals.free_rides
+      == old @totals.free_rides + fired.sum(firing => (old self).free_rides(firing))
 
     schedule = @timetable.remove(key) else panic("an indexed timer is in the table")
     if schedule.remaining_after(now) is some(rest) { @timetable.put(key, rest) }
@@ -214,4 +240,18 @@ spec fn Scheduler.may_fire(self, firing: Firing<K>, now: Moment) -> Bool {
     and firing.due == schedule.due
     and firing.occurrences == schedule.opened_by(now)
     and firing.missed == schedule.closed_before(now)
+}
+
+// The key is that of a timer whose next window hasn't closed.
+spec fn Scheduler.is_in_time(self, key: K?, now: Moment) -> Bool {
+  key is some(name) and @get(name) is some(schedule) and not schedule.has_closed(0, now)
+}
+
+// Counts the firing's occurrences that are of a waking timer, and are inside their windows.
+spec fn Scheduler.waking_hits(self, firing: Firing<K>) -> Int {
+  if @get_waking(firing.key) is none { 0 } else { firing.occurrences - firing.missed }
+}
+
+spec fn Scheduler.free_rides(self, firing: Firing<K>) -> Int {
+  if @get_waking(firing.key) is none { firing.occurrences } else { 0 }
 }
