@@ -87,7 +87,11 @@ saves nothing. Deferrable timers would never have woken the device, so they coun
   timers' due times, and leaves the rest set.
 - A caller who wakes when told, or sooner, misses no waking timer's window.
 - A deferrable timer never forces a wakeup. The timer that's named is a waking one whose window
-  closes first, and the wakeup is within the lead of that.
+  closes first.
+- The wakeup is the whole lead before that window closes, or else at the moment when the last waking
+  timer that can share it opens. So a device that's late by no more than the lead misses no waking
+  timer, provided that no waking window opens less than the lead before it or another one closes
+  (proved.stet).
 - For a fixed set of one-time timers, no plan that hits every waking timer's window has fewer
   wakeups, whatever the lead is (proved.stet).
 - Whenever you wake, a repeating timer that has had n occurrences is next due exactly n periods
@@ -101,6 +105,6 @@ saves nothing. Deferrable timers would never have woken the device, so they coun
 The proofs are checked for particular key types: the one about drift for Text, and the rest at least
 for Int.
 
-How ties are broken, and that the whole lead is used where it can be, are only tested, by examples
-and against a slow model (tests/model.tests). That the running counters don't overflow, and that two
-lookups in the indexes find a timer, are checked at run time.
+How ties are broken is only tested, by examples and against a slow model (tests/model.tests). That
+the running counters don't overflow, and that two lookups in the indexes find a timer, are checked
+at run time.

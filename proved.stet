@@ -1,7 +1,7 @@
 // Laws about whole runs. Each is a function that makes the real calls, and is only here for its
 // proof.
 
-import ./wakeups { Schedule, Scheduler }
+import ./wakeups { Firing, Schedule, Scheduler, Tolerance }
 
 // Wakes whenever it's told to until no waking timer is left, and returns the number of wakeups. For
 // one-time timers, no rival plan that hits every window has fewer.
@@ -51,6 +51,31 @@ spec fn hits_every_window(times: [Moment], timers: Scheduler<Int>) -> Bool {
 
 spec fn is_reached(time: Moment, reached: Moment?) -> Bool {
   reached is some(last) and time <= last
+}
+
+// Wakes `delay` later than it was told to, as a real device does. A lead that covers the delay
+// keeps it from missing a waking timer, unless some window opens within that lead of one that
+// closes.
+pub fn wake_slowly(edit timers: Scheduler<Int>, delay: Tolerance) -> List<Firing<Int>> {
+  claim if delay <= timers.lead and leaves_room_for_lead(old timers) {
+    every firing in result {
+      firing.missed == 0 or (old timers).get_waking(firing.key) is none
+    }
+  }
+
+  alarm = timers.next_wakeup() else return []
+  timers.wake(alarm.at + delay).fired
+}
+
+// The two keys may be the same, so this also rules out a window that's shorter than the lead.
+spec fn leaves_room_for_lead(timers: Scheduler<Int>) -> Bool {
+  every key: Int {
+    every other: Int {
+      if timers.get_waking(key) is some(closing) and timers.get_waking(other) is some(opening) {
+        not (0s <= closing.closes() - opening.opens() < timers.lead)
+      }
+    }
+  }
 }
 
 // Sets a timer, wakes at any times at all, and returns how many of its occurrences fired. Its next

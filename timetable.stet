@@ -110,7 +110,10 @@ pub fn Timetable.first_closing(self) -> (K, Moment)? {
 
 // Returns the last time, up to `limit`, at which a waking timer's window opens.
 pub fn Timetable.last_opening(self, limit: Moment) -> Moment? {
-  claim if result is some(opens) { opens <= limit }
+  claim if result is some(opens) {
+    opens <= limit and any key: K { @get_waking(key)?.opens() == opens }
+  }
+
   claim every key: K {
     if @get_waking(key) is some(schedule) and schedule.opens() <= limit {
       result is some(opens) and schedule.opens() <= opens
@@ -118,7 +121,9 @@ pub fn Timetable.last_opening(self, limit: Moment) -> Moment? {
   }
 
   var earlier = @waking_openings.iter().at_most((limit, @next_serial)).descending()
-  earlier.next()?.key.0
+  entry = try earlier.next()
+  prove @get_waking(entry.value)?.opens() == entry.key.0
+  entry.key.0
 }
 
 // Returns a timer whose window has opened, if there is one.

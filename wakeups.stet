@@ -60,8 +60,8 @@ pub data Totals {
 }
 
 // A real device wakes a little after it's told to, so give it a `lead` that covers the delay. Each
-// wakeup is asked for that long before a window closes, or as near to that as costs no extra
-// wakeup.
+// wakeup is asked for that long before a window closes, unless a waking timer that can share it
+// opens later than that.
 pub fn Scheduler.new(lead: Tolerance = 0s) -> Scheduler<K> {
   claim result.lead == lead
   claim result.totals == Totals { wakeups: 0, saved: 0, free_rides: 0 }
@@ -113,6 +113,11 @@ pub fn Scheduler.next_wakeup(self) -> Alarm<K>? {
         cause.closes() <= other.closes() and not (alarm.at < other.opens() <= cause.closes())
       }
     }
+  }
+
+  // It comes the whole lead before that window closes, unless it waits for a waking timer to open.
+  claim if result is some(alarm) and @get(alarm.forced_by) is some(cause) {
+    cause.closes() - alarm.at == @lead or any key: K { @get_waking(key)?.opens() == alarm.at }
   }
 
   // Waiting until the first window closes lets as many others open as can.
