@@ -92,19 +92,20 @@ saves nothing. Deferrable timers would never have woken the device, so they coun
   timer that can share it opens. So a device that's late by no more than the lead misses no waking
   timer, provided that no waking window opens less than the lead before it or another one closes
   (proved.stet).
-- For a fixed set of one-time timers, no plan that hits every waking timer's window has fewer
-  wakeups, whatever the lead is (proved.stet).
+- After a wakeup, the next one is at a later time, so the device never spins.
+- For a fixed set of one-time timers, waking when told comes to an end with no waking timer left. No
+  plan that hits every waking timer's window has fewer wakeups, whatever the lead is (proved.stet).
 - Whenever you wake, a repeating timer that has had n occurrences is next due exactly n periods
   after its first (proved.stet).
 - Each wakeup's `saved` is exactly the waking occurrences that fired in their windows, less the one
   that forced it, and is never negative. `totals` starts at zero, and only `wake` changes it, by
   adding that wakeup's savings, its deferrable occurrences, and one wakeup if it was forced.
-- Setting or canceling a timer leaves the others alone, `wake` always ends, and no time, tolerance
-  or period makes the arithmetic on times overflow.
+- Setting or canceling a timer leaves the others alone.
+- `wake` always ends, the lookups in the indexes always find their timer, and no time, tolerance or
+  period makes the arithmetic on times overflow.
 
 The proofs are checked for particular key types: the one about drift for Text, and the rest at least
 for Int.
 
 How ties are broken is only tested, by examples and against a slow model (tests/model.tests). That
-the running counters don't overflow, and that two lookups in the indexes find a timer, are checked
-at run time.
+the running counters don't overflow is checked at run time.

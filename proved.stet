@@ -8,6 +8,7 @@ import ./wakeups { Firing, Schedule, Scheduler, Tolerance }
 pub fn count_wakeups(edit timers: Scheduler<Int>, rival: [Moment]) -> Int {
   spec is_fair_rival = are_one_time(old timers) and hits_every_window(rival, old timers)
 
+  claim terminates
   claim if is_fair_rival { result <= rival.size }
   claim timers.next_wakeup() is none and timers.totals.wakeups == old timers.totals.wakeups + result
 
@@ -16,6 +17,7 @@ pub fn count_wakeups(edit timers: Scheduler<Int>, rival: [Moment]) -> Int {
   var wakeups = 0
   spec var reached: Moment? = none
   while timers.next_wakeup() is some(alarm) {
+    decreases time_left(timers)
     invariant if is_fair_rival { are_one_time(timers) and hits_every_window(rival, timers) }
     invariant if is_fair_rival {
       every key: Int {
@@ -31,6 +33,11 @@ pub fn count_wakeups(edit timers: Scheduler<Int>, rival: [Moment]) -> Int {
   }
 
   wakeups
+}
+
+// Each wakeup is later than the one before, and there's a last Moment.
+spec fn time_left(timers: Scheduler<Int>) -> Int {
+  if timers.next_wakeup() is some(alarm) { (1 << 59) - alarm.at.micros() + 1 } else { 0 }
 }
 
 spec fn are_one_time(timers: Scheduler<Int>) -> Bool {

@@ -92,6 +92,8 @@ pub fn Scheduler.get(self, key: K) -> Schedule? { @timetable.get(key) }
 // Says when to wake next, or returns none if no timer needs a wakeup. If that time has passed, wake
 // at once.
 pub fn Scheduler.next_wakeup(self) -> Alarm<K>? {
+  claim never panics
+
   // The wakeup comes in time for every waking timer.
   claim every key: K {
     if @get_waking(key) is some(schedule) {
@@ -146,6 +148,9 @@ pub fn Scheduler.wake(edit self, now: Moment) -> Wakeup<K> {
   // All that's left is the occurrences that haven't opened.
   claim every key: K { @get(key) == (old self).get(key)?.remaining_after(now) }
 
+  // The device can always go back to sleep.
+  claim if @next_wakeup() is some(alarm) { now < alarm.at }
+
   // A caller who wakes when told, or sooner, misses no waking timer's window.
   claim if (old self).next_wakeup() is some(alarm) and now <= alarm.at {
     every firing in result.fired {
@@ -197,6 +202,8 @@ pub fn Scheduler.wake(edit self, now: Moment) -> Wakeup<K> {
     invariant @totals.free_rides
       == old @totals.free_rides + fired.sum(firing => (old self).free_rides(firing))
 
+    // This shows that the panic below can't happen.
+    prove @get(key) is not none
     schedule = @timetable.remove(key) else panic("an indexed timer is in the table")
     if schedule.remaining_after(now) is some(rest) { @timetable.put(key, rest) }
 
