@@ -85,7 +85,9 @@ saves nothing. Deferrable timers would never have woken the device, so they coun
 - No timer fires before its window opens.
 - A wakeup fires every occurrence whose window has opened, exactly once and in order of the
   timers' due times, and leaves the rest set.
-- A caller who wakes when told, or sooner, misses no waking timer's window.
+- A caller who wakes when told, or sooner, misses no waking timer's window. That holds over a whole
+  run in which timers are also set and canceled, in any order (proved.stet). A timer that's set
+  after its window has closed is the only exception, and it makes no other timer late.
 - A deferrable timer never forces a wakeup. The timer that's named is a waking one whose window
   closes first.
 - The wakeup is the whole lead before that window closes, or else at the moment when the last waking

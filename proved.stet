@@ -60,6 +60,62 @@ spec fn is_reached(time: Moment, reached: Moment?) -> Bool {
   reached is some(last) and time <= last
 }
 
+// One thing that a caller does. A sleep ends at the given time, or at the alarm if that's sooner.
+pub type Step = set(Int, Schedule) | cancel(Int) | sleep_until(Moment)
+
+// How a run ended.
+pub data Run {
+  timers: Scheduler<Int>,
+  now: Moment,
+  // These timers were set after their windows had closed, and there's been no wakeup since.
+  set_too_late: Set<Int>,
+  // How many times any other waking timer fired after its window had closed.
+  misses: Int,
+}
+
+// Sets and cancels timers in any order, and never sleeps past an alarm. No waking timer that was
+// set in time fires late, or is still waiting when its window closes.
+pub fn run_steps(lead: Tolerance, start: Moment, steps: [Step]) -> Run {
+  claim terminates
+  claim result.misses == 0
+  claim none_is_overdue(result.timers, result.now, result.set_too_late)
+
+  var timers = Scheduler<Int>.new(lead), now = start, set_too_late = Set<Int>(), misses = 0
+  for step in steps {
+    invariant misses == 0 and none_is_overdue(timers, now, set_too_late)
+
+    match step {
+      :set(key, schedule) => {
+        timers.set(key, schedule)
+        if schedule.closes() < now { set_too_late.add(key) } else { set_too_late.swap_remove(key) }
+      }
+      :cancel(key) => timers.cancel(key)
+      :sleep_until(end) => {
+        // An alarm that has already passed means "wake at once".
+        now = if timers.next_wakeup() is some(alarm) { min(end, max(now, alarm.at)) } else { end }
+        before = copy timers
+        misses += timers.wake(now).fired.count(firing => {
+          firing.missed > 0
+            and before.get(firing.key)?.is_deferrable == false
+            and not set_too_late.has(firing.key)
+        })
+
+        set_too_late.clear()
+      }
+    }
+  }
+
+  Run { timers, now, set_too_late, misses }
+}
+
+spec fn none_is_overdue(timers: Scheduler<Int>, now: Moment, excused: Set<Int>) -> Bool {
+  every key: Int {
+    if timers.get_waking(key) is some(schedule) {
+      excused.has(key) or not schedule.has_closed(0, now)
+    }
+  }
+}
+
 // Wakes `delay` later than it was told to, as a real device does. A lead that covers the delay
 // keeps it from missing a waking timer, unless some window opens within that lead of one that
 // closes.

@@ -10,3 +10,20 @@ test "a slow device only misses a window that leaves no room for its lead" {
     expect wake_slowly(edit timers, 10s).first_where(firing => firing.key == 0)?.missed == missed
   }
 }
+
+test "a timer that's set too late is excused until the next wakeup, which comes at once" {
+  poll = Schedule { due: start + 10m, late: 1m, period: 10m }
+  steps: List<Step> = [
+    :set(0, poll),
+    :set(1, Schedule { due: start + 5m }),
+    :cancel(1),
+    :sleep_until(start + 1h),
+    :set(2, Schedule { due: start }),
+  ]
+
+  before = run_steps(0s, start, steps)
+  expect before.now == start + 11m and before.set_too_late.keys() == [2]
+  after = run_steps(0s, start, steps + [:sleep_until(start + 1h)])
+  expect after.now == start + 11m and after.set_too_late.is_empty()
+  expect after.timers.get(2) is none and after.timers.get(0)?.due == start + 20m
+}
