@@ -102,6 +102,8 @@ saves nothing. Deferrable timers would never have woken the device, so they coun
 - Each wakeup's `saved` is exactly the waking occurrences that fired in their windows, less the one
   that forced it, and is never negative. `totals` starts at zero, and only `wake` changes it, by
   adding that wakeup's savings, its deferrable occurrences, and one wakeup if it was forced.
+- For a fixed set of one-time timers and a caller who wakes when told, the savings add up to the
+  number of waking timers, less the wakeups that were made (proved.stet).
 - Setting or canceling a timer leaves the others alone.
 - `wake` always ends, the lookups in the indexes always find their timer, and no time, tolerance or
   period makes the arithmetic on times overflow.

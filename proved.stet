@@ -60,6 +60,40 @@ spec fn is_reached(time: Moment, reached: Moment?) -> Bool {
   reached is some(last) and time <= last
 }
 
+// Makes the same run, and returns how many wakeups it reported as saved. For one-time timers those
+// savings are real: they're one wakeup for each waking timer, less the wakeups that were made.
+pub fn count_savings(edit timers: Scheduler<Int>) -> i128 {
+  claim if are_one_time(old timers) {
+    result == (old timers).count_waking() - (timers.totals.wakeups - old timers.totals.wakeups)
+  }
+
+  var saved: i128 = 0
+  while timers.next_wakeup() is some(alarm) {
+    invariant if are_one_time(old timers) { are_one_time(timers) }
+    invariant if are_one_time(old timers) {
+      saved + timers.totals.wakeups + timers.count_waking()
+        == old timers.totals.wakeups + (old timers).count_waking()
+    }
+
+    spec before = timers
+    wakeup = timers.wake(alarm.at)
+    prove if are_one_time(before) {
+      every firing in wakeup.fired {
+        before.waking_hits(firing) == Int(before.ends_waking(firing.key, alarm.at))
+      }
+    }
+
+    prove if are_one_time(before) {
+      wakeup.fired.sum(firing => before.waking_hits(firing))
+        == wakeup.fired.count(firing => before.ends_waking(firing.key, alarm.at))
+    }
+
+    saved += wakeup.saved
+  }
+
+  saved
+}
+
 // One thing that a caller does. A sleep ends at the given time, or at the alarm if that's sooner.
 pub type Step = set(Int, Schedule) | cancel(Int) | sleep_until(Moment)
 

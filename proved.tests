@@ -27,3 +27,10 @@ test "a timer that's set too late is excused until the next wakeup, which comes 
   expect after.now == start + 11m and after.set_too_late.is_empty()
   expect after.timers.get(2) is none and after.timers.get(0)?.due == start + 20m
 }
+
+test "three waking timers in two wakeups save one, and a deferrable timer adds nothing" {
+  var timers = Scheduler<Int>.new()
+  for key, due in [1m, 2m, 9m] { timers.set(key, Schedule { due: start + due, late: 1m }) }
+  timers.set(3, Schedule { due: start, late: 1h, is_deferrable: true })
+  expect count_savings(edit timers) == 1 and timers.totals.wakeups == 2
+}

@@ -63,6 +63,11 @@ pub fn Timetable.put(edit self, key: K, schedule: Schedule) {
     schedule.has_opened(0, now) or @count_opened(now) <= (old self).count_opened(now)
   }
 
+  claim @count_waking()
+    == (old self).count_waking()
+      - Int((old self).get_waking(key) is not none)
+      + Int(not schedule.is_deferrable)
+
   _ = @remove(key)
   row = Row { schedule, serial: @next_serial }
   @next_serial += 1
@@ -84,6 +89,8 @@ pub fn Timetable.remove(edit self, key: K) -> Schedule? {
         - (if result is some(removed) and removed.has_opened(0, now) { 1 } else { 0 })
   }
 
+  claim @count_waking() == (old self).count_waking() - Int((old self).get_waking(key) is not none)
+
   row = try @rows.swap_remove(key)
   if row.schedule.is_deferrable {
     _ = @deferrable_openings.remove(row.opening())
@@ -103,6 +110,8 @@ pub fn Timetable.first_closing(self) -> (K, Moment)? {
       result is some((_, closes)) and closes <= schedule.closes()
     }
   }
+
+  claim if result is none { @count_waking() == 0 }
 
   entry = try @waking_closings.first()
   (entry.value, entry.key.0)
@@ -150,6 +159,10 @@ fn Row.closing(self) -> (Moment, Int) { (@schedule.closes(), @serial) }
 
 pub spec fn Timetable.get_waking(self, key: K) -> Schedule? {
   if @get(key) is some(schedule) and not schedule.is_deferrable { schedule } else { none }
+}
+
+pub spec fn Timetable.count_waking(self) -> Int {
+  @rows.values().count(row => not row.schedule.is_deferrable)
 }
 
 pub spec fn Timetable.count_opened(self, now: Moment) -> Int {

@@ -174,6 +174,11 @@ pub fn Scheduler.wake(edit self, now: Moment) -> Wakeup<K> {
   claim @totals.free_rides
     == old @totals.free_rides + result.fired.sum(firing => (old self).free_rides(firing))
 
+  // A waking timer is only removed when it fires for the last time.
+  claim @count_waking()
+    == (old self).count_waking()
+      - result.fired.count(firing => (old self).ends_waking(firing.key, now))
+
   claim every at in 1..result.fired.size { result.fired[at - 1].due <= result.fired[at].due }
 
   forced_by = @forcing_timer(now)
@@ -190,6 +195,8 @@ pub fn Scheduler.wake(edit self, now: Moment) -> Wakeup<K> {
       }
     }
 
+    invariant @count_waking()
+      == (old self).count_waking() - fired.count(firing => (old self).ends_waking(firing.key, now))
     invariant saved >= 0
     invariant saved
       == fired.sum(firing => (old self).waking_hits(firing))
@@ -216,6 +223,12 @@ pub fn Scheduler.wake(edit self, now: Moment) -> Wakeup<K> {
 
     fired.push(firing)
   }
+
+  // The timer that forced the wakeup has fired once, which settles `saved` before the sort.
+  prove if forced_by is some(cause) { fired.count(firing => firing.key == cause) == 1 }
+  prove saved
+    == fired.sum(firing => (old self).waking_hits(firing))
+      - Int((old self).is_in_time(forced_by, now))
 
   if forced_by is not none { @totals.wakeups += 1 }
   @totals.saved = @totals.saved.checked_add(saved) else panic("fewer than 2^127 wakeups are saved")
@@ -245,6 +258,13 @@ fn Firing.wakeups_saved<K: Key + Owned>(self, forced_by: K?) -> Int {
 
 pub spec fn Scheduler.get_waking(self, key: K) -> Schedule? { @timetable.get_waking(key) }
 
+pub spec fn Scheduler.count_waking(self) -> Int { @timetable.count_waking() }
+
+// The key is that of a waking timer whose occurrences have all opened.
+pub spec fn Scheduler.ends_waking(self, key: K, now: Moment) -> Bool {
+  @get_waking(key) is some(schedule) and schedule.remaining_after(now) is none
+}
+
 // The firing is of a timer that's set, and holds exactly the occurrences that have opened.
 spec fn Scheduler.may_fire(self, firing: Firing<K>, now: Moment) -> Bool {
   @get(firing.key) is some(schedule)
@@ -260,7 +280,7 @@ spec fn Scheduler.is_in_time(self, key: K?, now: Moment) -> Bool {
 }
 
 // Counts the firing's occurrences that are of a waking timer, and are inside their windows.
-spec fn Scheduler.waking_hits(self, firing: Firing<K>) -> Int {
+pub spec fn Scheduler.waking_hits(self, firing: Firing<K>) -> Int {
   if @get_waking(firing.key) is none { 0 } else { firing.occurrences - firing.missed }
 }
 
