@@ -82,34 +82,50 @@ saves nothing. Deferrable timers would never have woken the device, so they coun
 
 ## What's proved
 
+The laws about runs, which take more than one call, are in proved.stet.
+
+**Firing**
 - No timer fires before its window opens.
-- A wakeup fires every occurrence whose window has opened, exactly once and in order of the
-  timers' due times, and leaves the rest set.
+- A wakeup fires every occurrence whose window has opened, exactly once, and leaves the rest set.
+  The timers come out in order of their due times.
+- Whenever you wake, a repeating timer that has had n occurrences is next due exactly n periods
+  after its first.
+- Setting or canceling a timer leaves the others alone.
+
+**Waking**
 - A caller who wakes when told, or sooner, misses no waking timer's window. That holds over a whole
-  run in which timers are also set and canceled, in any order (proved.stet). A timer that's set
-  after its window has closed is the only exception, and it makes no other timer late.
+  run in which timers are also set and canceled, in any order. A timer that's set after its window
+  has closed is the only exception, and it makes no other timer late.
 - A deferrable timer never forces a wakeup. The timer that's named is a waking one whose window
   closes first.
-- The wakeup is the whole lead before that window closes, or else at the moment when the last waking
-  timer that can share it opens. So a device that's late by no more than the lead misses no waking
-  timer, provided that no waking window opens less than the lead before it or another one closes
-  (proved.stet).
+- The wakeup is the whole lead before that window closes, or when the last waking timer that can
+  share it opens, whichever is later.
+- So a wakeup that's late by no more than the lead misses no waking timer, provided that every
+  waking window is at least as long as the lead, and that any two which meet overlap by at least
+  that much. Without that room, a late device can miss one.
 - After a wakeup, the next one is at a later time, so the device never spins.
 - For a fixed set of one-time timers, waking when told comes to an end with no waking timer left. No
-  plan that hits every waking timer's window has fewer wakeups, whatever the lead is (proved.stet).
-- Whenever you wake, a repeating timer that has had n occurrences is next due exactly n periods
-  after its first (proved.stet).
-- Each wakeup's `saved` is exactly the waking occurrences that fired in their windows, less the one
-  that forced it, and is never negative. `totals` starts at zero, and only `wake` changes it, by
-  adding that wakeup's savings, its deferrable occurrences, and one wakeup if it was forced.
+  plan that hits every waking timer's window has fewer wakeups, whatever the lead is. That isn't
+  promised for repeating timers.
+
+**Counting**
+- A wakeup's `saved` is exactly the number of waking occurrences that fired in their windows, other
+  than the one that forced it.
+- `totals` starts at zero, and only `wake` changes it. Each call adds its `saved`, its deferrable
+  occurrences, and one wakeup if it was forced.
 - For a fixed set of one-time timers and a caller who wakes when told, the savings add up to the
-  number of waking timers, less the wakeups that were made (proved.stet).
-- Setting or canceling a timer leaves the others alone.
-- `wake` always ends, the lookups in the indexes always find their timer, and no time, tolerance or
-  period makes the arithmetic on times overflow.
+  number of waking timers, less the wakeups that were made.
+
+`wake` always ends, the lookups in the indexes always find their timer, and no time, tolerance or
+period makes the arithmetic on times overflow.
 
 The proofs are checked for particular key types: the one about drift for Text, and the rest at least
-for Int.
+for Int. They stop at the times that you pass in, and say nothing about your clock or your alarm.
 
-How ties are broken is only tested, by examples and against a slow model (tests/model.tests). That
-the running counters don't overflow is checked at run time.
+**Only tested.** Ties are tested by examples, and against a slow model that has to give exactly the
+same answers (tests/model.tests). That covers which timer is named when windows close together, and
+the order among equal due times, whose rules are in NOTES.md. Speed has no proof, and
+test/million.stet runs a million timers.
+
+**Checked at run time.** A negative tolerance, a period that isn't positive, or an overflow of one
+of the running counters is a panic.
