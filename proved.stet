@@ -160,6 +160,11 @@ pub fn wake_slowly(edit timers: Scheduler<Int>, delay: Tolerance) -> List<Firing
     }
   }
 
+  // However late it is, the timer that asked for the wakeup fires.
+  claim if (old timers).next_wakeup() is some(alarm) {
+    result.count(firing => firing.key == alarm.forced_by) == 1
+  }
+
   alarm = timers.next_wakeup() else return []
   timers.wake(alarm.at + delay).fired
 }
