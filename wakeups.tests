@@ -120,6 +120,28 @@ test "a timer can be moved or canceled by its key" {
   expect timers.keys_fired_at(9m) == [:backup]
 }
 
+fn expect_report_to_tell_apart<K: Key + Copy + Owned>(first: K, second: K) {
+  var timers = Scheduler<K>.new()
+  timers.set(first, window(1m, 5m))
+  unforced = timers.wake(start + 2m)
+  expect unforced.forced_by is none and unforced.saved == 1
+
+  timers.set(first, window(3m, 5m))
+  timers.set(second, window(4m, 9m))
+  forced = timers.wake(start + 5m)
+  expect forced.forced_by is some(cause) and cause == first
+  expect forced.fired.map(firing => firing.key) == [first, second]
+  expect timers.totals == Totals { wakeups: 1, saved: 2 }
+}
+
+// The proofs don't cover these types. A key that's none mustn't be taken for "no timer".
+test "keys can be optionals, tuples or lists" {
+  expect_report_to_tell_apart<Int?>(none, 0)
+  expect_report_to_tell_apart<Int?>(0, none)
+  expect_report_to_tell_apart<(Int, Text)>((0, ""), (0, "a"))
+  expect_report_to_tell_apart<List<u8>>([], [0])
+}
+
 test "a deferrable timer never asks for a wakeup" {
   var timers = Scheduler<Text>.new()
   timers.set("logs", Schedule { due: start + 1m, is_deferrable: true })
