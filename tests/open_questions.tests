@@ -1,0 +1,88 @@
+// What the package does today in the cases that NOTES.md puts to the owner. The spec doesn't
+// require these answers, so change an example when its question is decided the other way.
+
+import wakeups { Schedule, Scheduler, Totals }
+
+const start = Moment.epoch()
+
+// Wakes for a day at the times that `alarm_clock` makes of the alarms, and counts the windows that
+// were missed.
+fn misses_in_a_day(edit timers: Scheduler<Text>, alarm_clock: fn(Moment) -> Moment) -> Int {
+  var misses = 0
+  while timers.next_wakeup() is some(alarm) and alarm.at <= start + 24h {
+    misses += timers.wake(alarm_clock(alarm.at)).fired.sum(firing => firing.missed)
+  }
+
+  misses
+}
+
+test "windows that only touch take away the lead, even if that saves no wakeup" {
+  // Opening 1us later puts each upload with the next poll, and leaves the lead whole.
+  for (upload_opens, misses) in [(1m, 144), (1m + 1us, 0)] {
+    var timers = Scheduler<Text>.new(lead: 100ms)
+    timers.set("poll", Schedule { due: start, late: 1m, period: 10m })
+    timers.set("upload", Schedule { due: start + upload_opens, late: 9m + 30s, period: 10m })
+    expect misses_in_a_day(edit timers, at => at + 1ms) == misses
+    expect timers.totals.wakeups == 144
+  }
+}
+
+test "a slow device misses a timer that has no tolerance, whatever its lead" {
+  var timers = Scheduler<Text>.new(lead: each(0s, 100ms, 1h))
+  timers.set("poll", Schedule { due: start + 1m, period: 10m })
+  expect misses_in_a_day(edit timers, at => at + 1ms) == 144
+}
+
+test "a lead separates occurrences of one timer whose windows only touch" {
+  for (lead, wakeups, misses) in [(0s, 72, 72), (100ms, 144, 0)] {
+    var timers = Scheduler<Text>.new(lead)
+    timers.set("poll", Schedule { due: start, late: 10m, period: 10m })
+    expect misses_in_a_day(edit timers, at => at + 1ms) == misses
+    expect timers.totals.wakeups == wakeups
+  }
+}
+
+test "an alarm that's rounded down is reported as a saving, and one that's rounded up isn't" {
+  var down = Scheduler<Text>.new(lead: 1s)
+  down.set("poll", Schedule { due: start + 500ms, late: 1m, period: 10m })
+  var up = copy down
+  expect misses_in_a_day(edit down, at => at.round_down(1s)) == 0
+  expect down.totals == Totals { wakeups: 0, saved: 144 }
+  expect misses_in_a_day(edit up, at => at.round_up(1s)) == 0
+  expect up.totals == Totals { wakeups: 144, saved: 0 }
+}
+
+test "a wakeup isn't moved to hit a deferrable window, even if that would cost nothing" {
+  var timers = Scheduler<Text>.new()
+  timers.set("mail", Schedule { due: start, late: 60s })
+  timers.set("logs", Schedule { due: start + 10s, late: 10s, is_deferrable: true })
+  expect misses_in_a_day(edit timers, at => at) == 1
+}
+
+test "a deferrable timer that opens after the last wakeup is left waiting" {
+  var timers = Scheduler<Text>.new(lead: 10s)
+  timers.set("mail", Schedule { due: start, late: 60s })
+  timers.set("logs", Schedule { due: start + 55s, late: 1h, is_deferrable: true })
+  expect misses_in_a_day(edit timers, at => at) == 0
+  expect timers.next_wakeup() is none and timers.get("logs") is not none
+}
+
+test "a lone timer that oversleeps into its next window reports a saving" {
+  var timers = Scheduler<Text>.new()
+  timers.set("poll", Schedule { due: start, late: 1m, period: 10m })
+  wakeup = timers.wake(start + 10m)
+  expect wakeup.forced_by == "poll" and wakeup.fired[0].missed == 1 and wakeup.saved == 1
+}
+
+test "one reading of a clock that's a year fast stops a repeating timer for a year" {
+  next_year = start + 24h * 365
+  poll = Schedule { due: start, period: 10m }
+  var timers = Scheduler<Text>.new()
+  timers.set("poll", poll)
+  _ = timers.wake(next_year)
+  expect timers.wake(start + 1h).fired.is_empty()
+  expect timers.next_wakeup()?.at == next_year + 10m
+
+  timers.set("poll", Schedule { ..poll, due: start + 70m })
+  expect timers.next_wakeup()?.at == start + 70m
+}
