@@ -48,7 +48,7 @@ demo/main.stet is a longer example, whose keys are the cases of a variant. Build
 | `due` | When the timer would ideally fire. |
 | `early`, `late` | Its window runs from `due - early` to `due + late`, including both ends. Each is 0s by default. |
 | `period` | If you give one, there's another occurrence with the same tolerances at `due + period`, `due + period * 2` and so on. |
-| `is_deferrable` | The timer never wakes the device. It fires at the first wakeup once its window has opened, however late that is. |
+| `is_deferrable` | The timer never wakes the device. It fires at the first wakeup once its window has opened, however late that is, and never if there isn't one. |
 
 A tolerance can't be negative, and a period has to be positive. Breaking that panics, so check a
 value from outside with `Tolerance.of` or `Period.of`.
@@ -66,11 +66,21 @@ value from outside with `Tolerance.of` or `Period.of`.
 | `totals` | The `wakeups`, `saved` and `free_rides` so far. |
 
 Each costs a few lookups in a sorted map for each timer that it touches. Setting and firing a
-million timers takes two or three seconds, and under 200 MB.
+million timers takes two or three seconds, and under 200 MB with Int keys, or about 250 MB with
+short Texts.
 
 **Give a real device a lead.** With none, a wakeup is at the last instant of a window, so any delay
 misses it. With one, the wakeup is that much sooner, unless a waking timer that can share it opens
-later than that. Then it's when the last of those opens, since fewer wakeups come first.
+later than that. Then it's when the last of those opens, even if that one could have shared a later
+wakeup. So a slow device can still miss a window that's shorter than the lead, or one that closes
+just as another opens. A lead can also add wakeups for a repeating timer whose own windows overlap.
+
+**If your alarm is coarse, round `at` up,** and add that step to the lead. A wakeup before `at` is
+taken for one that happened anyway, so it's reported as a saving. It may also fire nothing, and ask
+for the same time again.
+
+**If you set the clock back, set your repeating timers again.** Otherwise they wait for it to catch
+up, however long that takes.
 
 **A late timer still fires.** Each item of `fired` has the timer's `key`, the time it was `due`, how
 many `occurrences` it stands for, and how many of their windows were `missed`. So after a long
@@ -99,11 +109,11 @@ The laws about runs, which take more than one call, are in proved.stet.
 - A deferrable timer never forces a wakeup. The timer that's named is a waking one whose window
   closes first.
 - The wakeup is the whole lead before that window closes, or when the last waking timer that can
-  share it opens, whichever is later.
+  share it opens, whichever is later. Only a repeating timer's next occurrence counts for that.
 - So a wakeup that's late by no more than the lead misses no waking timer, provided that every
   waking window is at least as long as the lead, and that any two which meet overlap by at least
   that much. Without that room, a late device can miss one.
-- After a wakeup, the next one is at a later time, so the device never spins.
+- After a wakeup, the next one is at a later time, if only by a microsecond.
 - For a fixed set of one-time timers, waking when told comes to an end with no waking timer left. No
   plan that hits every waking timer's window has fewer wakeups, whatever the lead is. That isn't
   promised for repeating timers.
@@ -120,7 +130,8 @@ The laws about runs, which take more than one call, are in proved.stet.
 period makes the arithmetic on times overflow.
 
 The proofs are checked for particular key types: the one about drift for Text, and the rest at least
-for Int. They stop at the times that you pass in, and say nothing about your clock or your alarm.
+for Int. Optionals, tuples and lists as keys are only tested. The proofs stop at the times that you
+pass in, and say nothing about your clock or your alarm.
 
 **Only tested.** Ties are tested by examples, and against a slow model that has to give exactly the
 same answers (tests/model.tests). That covers which timer is named when windows close together, and
