@@ -1,5 +1,5 @@
-// What the package does today in the cases that NOTES.md puts to the owner. The spec doesn't
-// require these answers, so change an example when its question is decided the other way.
+// What happens on devices that wake late, early or by a clock that's wrong, and to deferrable
+// timers that no wakeup suits.
 
 import wakeups { Schedule, Scheduler, Totals }
 
