@@ -1,30 +1,35 @@
 // What happens on devices that wake late, early or by a clock that's wrong, and to deferrable
 // timers that no wakeup suits.
 
-import wakeups { Schedule, Scheduler, Totals }
+import wakeups { Firing, Schedule, Scheduler, Totals }
 
 const start = Moment.epoch()
 
-// Wakes for a day at the times that `alarm_clock` makes of the alarms, and counts the windows that
-// were missed.
-fn misses_in_a_day(edit timers: Scheduler<Text>, alarm_clock: fn(Moment) -> Moment) -> Int {
-  var misses = 0
+// Wakes for a day at the times that `alarm_clock` makes of the alarms, and returns what fired.
+fn run_for_a_day(
+  edit timers: Scheduler<Text>,
+  alarm_clock: fn(Moment) -> Moment,
+) -> List<Firing<Text>> {
+  var fired = List<Firing<Text>>()
   while timers.next_wakeup() is some(alarm) and alarm.at <= start + 24h {
-    misses += timers.wake(alarm_clock(alarm.at)).fired.sum(firing => firing.missed)
+    fired.append(timers.wake(alarm_clock(alarm.at)).fired)
   }
 
-  misses
+  fired
 }
 
-test "windows that only touch take away the lead, even if that saves no wakeup" {
-  // Opening 1us later puts each upload with the next poll, and leaves the lead whole.
-  for (upload_opens, misses) in [(1m, 144), (1m + 1us, 0)] {
-    var timers = Scheduler<Text>.new(lead: 100ms)
-    timers.set("poll", Schedule { due: start, late: 1m, period: 10m })
-    timers.set("upload", Schedule { due: start + upload_opens, late: 9m + 30s, period: 10m })
-    expect misses_in_a_day(edit timers, at => at + 1ms) == misses
-    expect timers.totals.wakeups == 144
-  }
+fn misses_in_a_day(edit timers: Scheduler<Text>, alarm_clock: fn(Moment) -> Moment) -> Int {
+  run_for_a_day(edit timers, alarm_clock).sum(firing => firing.missed)
+}
+
+test "a slow device misses no poll, even if an upload opens just as the poll closes" {
+  var timers = Scheduler<Text>.new(lead: 100ms)
+  timers.set("poll", Schedule { due: start, late: 1m, period: 10m })
+  timers.set("upload", Schedule { due: start + each(1m, 1m + 1us), late: 9m + 30s, period: 10m })
+  fired = run_for_a_day(edit timers, at => at + 1ms)
+  expect fired.sum(firing => firing.missed) == 0
+  expect fired.sum(firing => firing.occurrences) == 287
+  expect timers.totals == Totals { wakeups: 144, saved: 143 }
 }
 
 test "a slow device misses a timer that has no tolerance, whatever its lead" {
