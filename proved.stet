@@ -94,43 +94,62 @@ pub fn count_savings(edit timers: Scheduler<Int>) -> i128 {
   saved
 }
 
-// One thing that a caller does. A sleep ends at the given time, or at the alarm if that's sooner.
+// One thing that a caller does. A sleep ends at the given time, or when the alarm wakes the device
+// if that's sooner.
 pub type Step = set(Int, Schedule) | cancel(Int) | sleep_until(Moment)
 
 // How a run ended.
 pub data Run {
   timers: Scheduler<Int>,
   now: Moment,
-  // These timers were set after their windows had closed, and there's been no wakeup since.
+  // These timers were set with less than the delay left before their windows closed, and there's
+  // been no wakeup since.
   set_too_late: Set<Int>,
-  // How many times any other waking timer fired after its window had closed.
+  // How many times any other waking timer fired after a window that was at least as long as the
+  // delay.
   misses: Int,
 }
 
-// Sets and cancels timers in any order, and never sleeps past an alarm. No waking timer that was
-// set in time fires late, or is still waiting when its window closes.
-pub fn run_steps(lead: Tolerance, start: Moment, steps: [Step]) -> Run {
+// Sets and cancels timers in any order, on a device that never sleeps more than `delay` past an
+// alarm. If the lead covers that, no waking timer that was set in time, and whose window is at
+// least as long as the delay, fires late or is still waiting when its window closes. With no delay,
+// that's every waking timer that was set before its window closed.
+pub fn run_steps(lead: Tolerance, delay: Tolerance, start: Moment, steps: [Step]) -> Run {
   claim terminates
-  claim result.misses == 0
-  claim none_is_overdue(result.timers, result.now, result.set_too_late)
+  claim if delay <= lead { result.misses == 0 }
+  claim if delay <= lead {
+    all_can_wait(result.timers, result.now, delay, result.set_too_late)
+  }
 
   var timers = Scheduler<Int>.new(lead), now = start, set_too_late = Set<Int>(), misses = 0
   for step in steps {
-    invariant misses == 0 and none_is_overdue(timers, now, set_too_late)
+    invariant timers.lead == lead
+    invariant if delay <= lead {
+      misses == 0 and all_can_wait(timers, now, delay, set_too_late)
+    }
 
     match step {
       :set(key, schedule) => {
         timers.set(key, schedule)
-        if schedule.closes() < now { set_too_late.add(key) } else { set_too_late.swap_remove(key) }
+        if schedule.closes() < now + delay {
+          set_too_late.add(key)
+        } else {
+          set_too_late.swap_remove(key)
+        }
       }
       :cancel(key) => timers.cancel(key)
       :sleep_until(end) => {
-        // An alarm that has already passed means "wake at once".
-        now = if timers.next_wakeup() is some(alarm) { min(end, max(now, alarm.at)) } else { end }
+        // An alarm that has already passed means "wake at once", which takes the delay too.
+        now = if timers.next_wakeup() is some(alarm) {
+          min(end, max(now, alarm.at) + delay)
+        } else {
+          end
+        }
+
         before = copy timers
         misses += timers.wake(now).fired.count(firing => {
           firing.missed > 0
-            and before.get(firing.key)?.is_deferrable == false
+            and wakes_with_room(before.get(firing.key), delay)
             and not set_too_late.has(firing.key)
         })
 
@@ -142,21 +161,30 @@ pub fn run_steps(lead: Tolerance, start: Moment, steps: [Step]) -> Run {
   Run { timers, now, set_too_late, misses }
 }
 
-spec fn none_is_overdue(timers: Scheduler<Int>, now: Moment, excused: Set<Int>) -> Bool {
+// It's a waking timer, and its window is at least as long as the delay.
+fn wakes_with_room(timer: Schedule?, delay: Tolerance) -> Bool {
+  timer is some(schedule) and not schedule.is_deferrable and schedule.early + schedule.late >= delay
+}
+
+spec fn all_can_wait(
+  timers: Scheduler<Int>,
+  now: Moment,
+  delay: Tolerance,
+  excused: Set<Int>,
+) -> Bool {
   every key: Int {
-    if timers.get_waking(key) is some(schedule) {
-      excused.has(key) or not schedule.has_closed(0, now)
+    if timers.get(key) is some(schedule) and wakes_with_room(schedule, delay) {
+      excused.has(key) or not schedule.has_closed(0, now + delay)
     }
   }
 }
 
 // Wakes `delay` later than it was told to, as a real device does. A lead that covers the delay
-// keeps it from missing a waking timer, unless some window opens within that lead of one that
-// closes.
+// keeps it from missing any waking window that's at least as long as the delay.
 pub fn wake_slowly(edit timers: Scheduler<Int>, delay: Tolerance) -> List<Firing<Int>> {
-  claim if delay <= timers.lead and leaves_room_for_lead(old timers) {
+  claim if delay <= timers.lead {
     every firing in result {
-      firing.missed == 0 or (old timers).get_waking(firing.key) is none
+      firing.missed == 0 or not wakes_with_room((old timers).get(firing.key), delay)
     }
   }
 
@@ -167,17 +195,6 @@ pub fn wake_slowly(edit timers: Scheduler<Int>, delay: Tolerance) -> List<Firing
 
   alarm = timers.next_wakeup() else return []
   timers.wake(alarm.at + delay).fired
-}
-
-// The two keys may be the same, so this also rules out a window that's shorter than the lead.
-spec fn leaves_room_for_lead(timers: Scheduler<Int>) -> Bool {
-  every key: Int {
-    every other: Int {
-      if timers.get_waking(key) is some(closing) and timers.get_waking(other) is some(opening) {
-        not (0s <= closing.closes() - opening.opens() < timers.lead)
-      }
-    }
-  }
 }
 
 // Sets a timer, wakes at any times at all, and returns how many of its occurrences fired. Its next

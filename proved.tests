@@ -2,13 +2,22 @@
 
 const start = Moment.epoch()
 
-test "a slow device only misses a window that leaves no room for its lead" {
-  for (other_opens, missed) in [(50s, 0), (50s + 1us, 1), (60s, 1), (60s + 1us, 0)] {
-    var timers = Scheduler<Int>.new(lead: 10s)
-    timers.set(0, Schedule { due: start + 60s, early: 50s })
-    timers.set(1, Schedule { due: start + other_opens, late: 1h })
-    expect wake_slowly(edit timers, 10s).first_where(firing => firing.key == 0)?.missed == missed
-  }
+test "a slow device hits a window that's as long as its lead, whenever another one opens" {
+  var timers = Scheduler<Int>.new(lead: 10s)
+  timers.set(0, Schedule { due: start + 60s, early: each(10s, 50s) })
+  timers.set(1, Schedule { due: start + each(50s, 50s + 1us, 60s, 60s + 1us), late: 1h })
+  expect wake_slowly(edit timers, 10s).first_where(firing => firing.key == 0)?.missed == 0
+}
+
+test "a run only has misses if the device is slower than its lead" {
+  steps: List<Step> = [
+    :set(0, Schedule { due: start, late: 1m }),
+    :set(1, Schedule { due: start + 1m, late: 1h }),
+    :sleep_until(start + 1h),
+  ]
+
+  expect run_steps(10s, 10s, start, steps).misses == 0
+  expect run_steps(10s, 10s + 1us, start, steps).misses == 1
 }
 
 test "a timer that's set too late is excused until the next wakeup, which comes at once" {
@@ -21,9 +30,9 @@ test "a timer that's set too late is excused until the next wakeup, which comes 
     :set(2, Schedule { due: start }),
   ]
 
-  before = run_steps(0s, start, steps)
+  before = run_steps(0s, 0s, start, steps)
   expect before.now == start + 11m and before.set_too_late.keys() == [2]
-  after = run_steps(0s, start, steps + [:sleep_until(start + 1h)])
+  after = run_steps(0s, 0s, start, steps + [:sleep_until(start + 1h)])
   expect after.now == start + 11m and after.set_too_late.is_empty()
   expect after.timers.get(2) is none and after.timers.get(0)?.due == start + 20m
 }
