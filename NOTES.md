@@ -8,12 +8,15 @@ None.
 - A wakeup fires every occurrence whose window has opened, and no occurrence ever fires twice.
 - A caller who wakes when told, or sooner, misses no window of a waking timer that was set before
   the window closed, whatever else is set or canceled.
-- A deferrable timer never forces a wakeup. The timer that's named is a waking one whose window
-  closes first.
-- A wakeup comes the whole lead before that window closes, unless the next window of a waking timer
-  that can share it opens later.
+- A deferrable timer never forces a wakeup.
+- A waking timer's last safe moment is the lead before its next window closes, or that window's
+  opening if that's later. The next wakeup is at the earliest of those, and names that timer. In a
+  tie, the window that closes first wins.
+- A device that's never later than its lead misses no waking window that's at least as long as the
+  lead and was set by its last safe moment, whatever other timers are set or canceled.
 - After a wakeup, the next one is at a later time.
-- A fixed set of one-time waking timers is finished in the fewest wakeups possible.
+- A fixed set of one-time waking timers is finished, and no plan that wakes between each one's
+  opening and its last safe moment has fewer wakeups. With no lead, that's the spec's minimum.
 - A repeating timer never drifts: its occurrences are whole periods after its first due time.
 - `saved` counts the waking occurrences that fired in their windows without forcing the wakeup, and
   `free_rides` counts the deferrable occurrences that fired.
@@ -24,17 +27,16 @@ None.
 - Timers come out of a wakeup in order of their due times. Among equal due times, waking timers come
   before deferrable ones, then the window that opened first, and then the timer that has waited
   longest.
-- If several windows close together, the timer that has waited longest, since it was set or last
-  fired, is the one that forces the wakeup. Of timers that last fired in the same wakeup, the one
-  whose window had opened first counts as having waited longer. If those opened together, the timers
-  keep the order that they had.
+- If several timers tie on both their last safe moments and their closings, the one that has waited
+  longest, since it was set or last fired, forces the wakeup. Of timers that last fired in the same
+  wakeup, the one whose window had opened first counts as having waited longer. If those opened
+  together, the timers keep the order that they had.
 - The spec's "hit every window" speaks of waking timers. A wakeup is never moved for a deferrable
   one, even at no cost, and one that fires after its window is marked as missed.
-- A slow device always reports a timer with no tolerance as missed, whatever its lead.
 - A call of `wake` before the time that was asked for has no `forced_by`, and isn't counted in
   `totals.wakeups`.
 - Savings are measured against a wakeup for each occurrence, even if two are due at the same instant.
-- A waking timer can be set after its window has closed. The next wakeup is then in the past, which
-  means "wake at once", and the timer fires as missed.
+- A waking timer can be set after its last safe moment. The next wakeup is then in the past, which
+  means "wake at once", and the timer fires as missed if its window has closed by then.
 - A repeating timer ends when its next due time would be past the last Moment, about 18,000 years
   after 1970.

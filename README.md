@@ -69,11 +69,17 @@ Each costs a few lookups in a sorted map for each timer that it touches. Setting
 million timers takes two or three seconds, and under 200 MB with Int keys, or about 250 MB with
 short Texts.
 
-**Give a real device a lead.** With none, a wakeup is at the last instant of a window, so any delay
-misses it. With one, the wakeup is that much sooner, unless a waking timer that can share it opens
-later than that. Then it's when the last of those opens, even if that one could have shared a later
-wakeup. So a slow device can still miss a window that's shorter than the lead, or one that closes
-just as another opens. A lead can also add wakeups for a repeating timer whose own windows overlap.
+**Give a real device a lead** that covers how late it can wake. With none, a wakeup is at the last
+instant of a window, so any delay misses it. A waking timer's *last safe moment* is the lead before
+its next window closes, or that window's opening if that's later. The next wakeup is at the earliest
+of those, and names that timer. The lead doesn't change which windows are open, or what counts as
+missed.
+
+- **A lead can cost wakeups,** since it's never given up to share one. Windows from 0s to 10s and
+  from 10s to 20s take one wakeup with no lead, and two with a lead of 100ms, at 9.9s and 19.9s. It
+  can separate the occurrences of a repeating timer in the same way.
+- **A window that's shorter than the lead can still be missed.** So a slow device always reports a
+  timer with no tolerance, which is the default, as missed.
 
 **If your alarm is coarse, round `at` up,** and add that step to the lead. A wakeup before `at` is
 taken for one that happened anyway, so it's reported as a saving. It may also fire nothing, and ask
@@ -106,17 +112,16 @@ The laws about runs, which take more than one call, are in proved.stet.
 - A caller who wakes when told, or sooner, misses no waking timer's window. That holds over a whole
   run in which timers are also set and canceled, in any order. A timer that's set after its window
   has closed is the only exception, and it makes no other timer late.
-- A deferrable timer never forces a wakeup. The timer that's named is a waking one whose window
-  closes first.
-- The wakeup is the whole lead before that window closes, or when the last waking timer that can
-  share it opens, whichever is later. Only a repeating timer's next occurrence counts for that.
-- So a wakeup that's late by no more than the lead misses no waking timer, provided that every
-  waking window is at least as long as the lead, and that any two which meet overlap by at least
-  that much. Without that room, a late device can miss one.
+- A deferrable timer never forces a wakeup. The wakeup is at the earliest last safe moment of any
+  waking timer, and names a timer whose moment that is. In a tie, it's one whose window closes first.
+- A device that's never later than its lead misses no waking window that's at least as long as the
+  lead and was set by its last safe moment. That too holds over a whole run, whatever other timers
+  are set or canceled. If the device is quicker than its lead, a window only has to be as long as the
+  real delay, and to be set that long before it closes.
 - After a wakeup, the next one is at a later time, if only by a microsecond.
 - For a fixed set of one-time timers, waking when told comes to an end with no waking timer left. No
-  plan that hits every waking timer's window has fewer wakeups, whatever the lead is. That isn't
-  promised for repeating timers.
+  plan that wakes between each waking timer's opening and its last safe moment has fewer wakeups.
+  With no lead, that's every plan that hits their windows. This isn't promised for repeating timers.
 
 **Counting**
 - A wakeup's `saved` is exactly the number of waking occurrences that fired in their windows, other
@@ -134,9 +139,9 @@ for Int. Optionals, tuples and lists as keys are only tested. The proofs stop at
 pass in, and say nothing about your clock or your alarm.
 
 **Only tested.** Ties are tested by examples, and against a slow model that has to give exactly the
-same answers (tests/model.tests). That covers which timer is named when windows close together, and
-the order among equal due times, whose rules are in NOTES.md. Speed has no proof, and
-test/million.stet runs a million timers.
+same answers (tests/model.tests). That covers which timer is named when both the last safe moments
+and the closings tie, and the order among equal due times, whose rules are in NOTES.md. Speed has no
+proof, and test/million.stet runs a million timers.
 
 **Checked at run time.** A negative tolerance, a period that isn't positive, or an overflow of one
 of the running counters is a panic.

@@ -4,21 +4,25 @@
 import ./wakeups { Firing, Schedule, Scheduler, Tolerance }
 
 // Wakes whenever it's told to until no waking timer is left, and returns the number of wakeups. For
-// one-time timers, no rival plan that hits every window has fewer.
+// one-time timers, no rival plan has fewer if it wakes between each waking timer's opening and its
+// last safe moment. With no lead, that's any plan that hits every window.
 pub fn count_wakeups(edit timers: Scheduler<Int>, rival: [Moment]) -> Int {
-  spec is_fair_rival = are_one_time(old timers) and hits_every_window(rival, old timers)
+  spec is_fair_rival = are_one_time(old timers) and is_safe_for_every_timer(rival, old timers)
 
   claim terminates
   claim if is_fair_rival { result <= rival.size }
   claim timers.next_wakeup() is none and timers.totals.wakeups == old timers.totals.wakeups + result
 
-  // Each wakeup is forced by a timer that opens after the previous one's closed. So those windows
-  // don't overlap, and the rival needs a different time in each.
+  // Each wakeup is forced by a timer that opens after the previous one's last safe moment. So the
+  // rival needs a different time for each of those timers.
   var wakeups = 0
   spec var reached: Moment? = none
   while timers.next_wakeup() is some(alarm) {
     decreases time_left(timers)
-    invariant if is_fair_rival { are_one_time(timers) and hits_every_window(rival, timers) }
+    invariant if is_fair_rival {
+      are_one_time(timers) and is_safe_for_every_timer(rival, timers)
+    }
+
     invariant if is_fair_rival {
       every key: Int {
         if timers.get_waking(key) is some(schedule) { not is_reached(schedule.opens(), reached) }
@@ -27,7 +31,7 @@ pub fn count_wakeups(edit timers: Scheduler<Int>, rival: [Moment]) -> Int {
 
     invariant if is_fair_rival { wakeups <= rival.count(time => is_reached(time, reached)) }
 
-    spec reached = timers.get(alarm.forced_by)?.closes()
+    spec reached = alarm.at
     _ = timers.wake(alarm.at)
     wakeups += 1
   }
@@ -46,11 +50,13 @@ spec fn are_one_time(timers: Scheduler<Int>) -> Bool {
   }
 }
 
-spec fn hits_every_window(times: [Moment], timers: Scheduler<Int>) -> Bool {
+spec fn is_safe_for_every_timer(times: [Moment], timers: Scheduler<Int>) -> Bool {
   every key: Int {
     if timers.get_waking(key) is some(schedule) {
       any time in times {
-        schedule.due - schedule.early <= time <= schedule.due + schedule.late
+        schedule.due - schedule.early
+          <= time
+          <= max(schedule.due + schedule.late - timers.lead, schedule.due - schedule.early)
       }
     }
   }
@@ -147,7 +153,14 @@ pub fn run_steps(lead: Tolerance, delay: Tolerance, start: Moment, steps: [Step]
         }
 
         before = copy timers
-        misses += timers.wake(now).fired.count(firing => {
+        fired = timers.wake(now).fired
+        prove every firing in fired {
+          if delay <= lead and wakes_with_room(before.get(firing.key), delay) {
+            firing.missed == 0 or set_too_late.has(firing.key)
+          }
+        }
+
+        misses += fired.count(firing => {
           firing.missed > 0
             and wakes_with_room(before.get(firing.key), delay)
             and not set_too_late.has(firing.key)
@@ -163,7 +176,9 @@ pub fn run_steps(lead: Tolerance, delay: Tolerance, start: Moment, steps: [Step]
 
 // It's a waking timer, and its window is at least as long as the delay.
 fn wakes_with_room(timer: Schedule?, delay: Tolerance) -> Bool {
-  timer is some(schedule) and not schedule.is_deferrable and schedule.early + schedule.late >= delay
+  timer is some(schedule)
+    and not schedule.is_deferrable
+    and schedule.closes() - schedule.opens() >= delay
 }
 
 spec fn all_can_wait(

@@ -83,6 +83,11 @@ pub fn Schedule.remaining_after(self, now: Moment) -> Schedule? {
   Schedule { ..self, due }
 }
 
+// The latest time to ask for a wakeup, on a device that can take `lead` to wake.
+pub spec fn Schedule.last_safe_moment(self, lead: Tolerance) -> Moment {
+  max(@closes() - lead, @opens())
+}
+
 // Claims describe occurrence n, counting from 0, in these terms. Their arithmetic is exact.
 
 pub spec fn Schedule.due_micros(self, n: Int) -> Int {

@@ -1,7 +1,7 @@
 // The timers that are set, indexed by when their windows open and close.
 
 import sorted { SortedMap }
-import ./schedule { Schedule }
+import ./schedule { Schedule, Tolerance }
 
 // The serial number orders timers whose times tie, so that callers' keys needn't have an order.
 type Row { schedule: Schedule, serial: Int }
@@ -9,21 +9,35 @@ type Row { schedule: Schedule, serial: Int }
 type Index<K> = SortedMap<(Moment, Int), K>
 
 pub type Timetable<K: Key + Copy + Owned> {
+  pub readonly lead: Tolerance,
   rows: Map<K, Row>,
   waking_openings: Index<K>,
-  waking_closings: Index<K>,
+  // Each waking timer is also in one of these two, by whether its window is shorter than the lead.
+  // That puts both in order of last safe moments, and then of closings. One index with all of that
+  // and the key would have larger entries, which makes setting and canceling 5 to 10% slower.
+  long_windows: Index<K>,
+  short_windows: SortedMap<(Moment, Moment, Int), ()>,
   deferrable_openings: Index<K>,
   next_serial: Int = 0,
 }
-  claim @waking_openings.is_valid() and @waking_closings.is_valid()
-  claim @deferrable_openings.is_valid()
+  claim every pub method { @lead == old @lead }
+  claim @waking_openings.is_valid() and @deferrable_openings.is_valid()
+  claim @long_windows.is_valid() and @short_windows.is_valid()
   // Each row is in the indexes for its kind.
   claim every key, row in @rows {
     row.serial < @next_serial
       and if row.schedule.is_deferrable {
         @deferrable_openings.get(row.opening()) == key
       } else {
-        @waking_openings.get(row.opening()) == key and @waking_closings.get(row.closing()) == key
+        @waking_openings.get(row.opening()) == key
+      }
+  }
+  claim every key, row in @rows {
+    row.schedule.is_deferrable
+      or if row.is_short(@lead) {
+        @short_windows.has(row.window())
+      } else {
+        @long_windows.get(row.closing()) == key
       }
   }
   // The indexes have nothing else.
@@ -32,10 +46,17 @@ pub type Timetable<K: Key + Copy + Owned> {
       and row.opening() == entry.key
       and not row.schedule.is_deferrable
   }
-  claim every entry in @waking_closings.entries() {
+  claim every entry in @long_windows.entries() {
     @rows.get(entry.value) is some(row)
       and row.closing() == entry.key
       and not row.schedule.is_deferrable
+      and not row.is_short(@lead)
+  }
+  claim every entry in @short_windows.entries() {
+    @waking_openings.get((entry.key.0, entry.key.2)) is some(key)
+      and @rows.get(key) is some(row)
+      and row.window() == entry.key
+      and row.is_short(@lead)
   }
   claim every entry in @deferrable_openings.entries() {
     @rows.get(entry.value) is some(row)
@@ -43,13 +64,16 @@ pub type Timetable<K: Key + Copy + Owned> {
       and row.schedule.is_deferrable
   }
 
-pub fn Timetable.new() -> Timetable<K> {
+pub fn Timetable.new(lead: Tolerance) -> Timetable<K> {
+  claim result.lead == lead
   claim every key: K { result.get(key) is none }
 
   Timetable {
+    lead,
     rows: Map(),
     waking_openings: SortedMap.new(),
-    waking_closings: SortedMap.new(),
+    long_windows: SortedMap.new(),
+    short_windows: SortedMap.new(),
     deferrable_openings: SortedMap.new(),
   }
 }
@@ -76,7 +100,11 @@ pub fn Timetable.put(edit self, key: K, schedule: Schedule) {
     _ = @deferrable_openings.put(row.opening(), key)
   } else {
     _ = @waking_openings.put(row.opening(), key)
-    _ = @waking_closings.put(row.closing(), key)
+    if row.is_short(@lead) {
+      _ = @short_windows.put(row.window(), ())
+    } else {
+      _ = @long_windows.put(row.closing(), key)
+    }
   }
 }
 
@@ -96,43 +124,43 @@ pub fn Timetable.remove(edit self, key: K) -> Schedule? {
     _ = @deferrable_openings.remove(row.opening())
   } else {
     _ = @waking_openings.remove(row.opening())
-    _ = @waking_closings.remove(row.closing())
+    if row.is_short(@lead) {
+      _ = @short_windows.remove(row.window())
+    } else {
+      _ = @long_windows.remove(row.closing())
+    }
   }
 
   row.schedule
 }
 
-// Returns the waking timer whose window closes first, and when it closes.
-pub fn Timetable.first_closing(self) -> (K, Moment)? {
-  claim if result is some((key, closes)) { @get_waking(key)?.closes() == closes }
-  claim every key: K {
-    if @get_waking(key) is some(schedule) {
-      result is some((_, closes)) and closes <= schedule.closes()
+// Returns the waking timer whose last safe moment is the earliest, and that moment. In a tie, it's
+// one whose window closes first.
+pub fn Timetable.most_urgent(self) -> (K, Moment)? {
+  claim if result is some((key, at)) { @get_waking(key)?.last_safe_moment(@lead) == at }
+  claim every other: K {
+    if @get_waking(other) is some(schedule) {
+      result is some((key, at))
+        and @get(key) is some(urgent)
+        and (at, urgent.closes()) <= (schedule.last_safe_moment(@lead), schedule.closes())
     }
   }
 
   claim if result is none { @count_waking() == 0 }
 
-  entry = try @waking_closings.first()
-  (entry.value, entry.key.0)
-}
+  long = @long_windows.first()
+  if @short_windows.first() is some(short) {
+    (opens, _, serial) = short.key
 
-// Returns the last time, up to `limit`, at which a waking timer's window opens.
-pub fn Timetable.last_opening(self, limit: Moment) -> Moment? {
-  claim if result is some(opens) {
-    opens <= limit and any key: K { @get_waking(key)?.opens() == opens }
-  }
-
-  claim every key: K {
-    if @get_waking(key) is some(schedule) and schedule.opens() <= limit {
-      result is some(opens) and schedule.opens() <= opens
+    // In a tie, the short window closes first.
+    if long is not some(entry) or opens <= entry.key.0 - @lead {
+      key = @waking_openings.get((opens, serial)) else panic("a waking timer has an opening")
+      return (key, opens)
     }
   }
 
-  var earlier = @waking_openings.iter().at_most((limit, @next_serial)).descending()
-  entry = try earlier.next()
-  prove @get_waking(entry.value)?.opens() == entry.key.0
-  entry.key.0
+  entry = try long
+  (entry.value, entry.key.0 - @lead)
 }
 
 // Returns a timer whose window has opened, if there is one.
@@ -156,6 +184,10 @@ fn first_by<K: Copy + Owned>(index: Index<K>, now: Moment) -> K? {
 fn Row.opening(self) -> (Moment, Int) { (@schedule.opens(), @serial) }
 
 fn Row.closing(self) -> (Moment, Int) { (@schedule.closes(), @serial) }
+
+fn Row.window(self) -> (Moment, Moment, Int) { (@schedule.opens(), @schedule.closes(), @serial) }
+
+fn Row.is_short(self, lead: Tolerance) -> Bool { @schedule.closes() - lead < @schedule.opens() }
 
 pub spec fn Timetable.get_waking(self, key: K) -> Schedule? {
   if @get(key) is some(schedule) and not schedule.is_deferrable { schedule } else { none }

@@ -21,6 +21,7 @@ pub type Scheduler<K: Key + Copy + Owned> {
   pub readonly lead: Tolerance,
   pub readonly totals: Totals = Totals {},
 }
+  claim @timetable.lead == @lead
   claim every pub method { @lead == old @lead }
   claim every pub method except [wake] { @totals == old @totals }
 
@@ -60,14 +61,14 @@ pub data Totals {
 }
 
 // A real device wakes a little after it's told to, so give it a `lead` that covers the delay. Each
-// wakeup is asked for that long before a window closes, unless a waking timer that can share it
-// opens later than that.
+// wakeup is asked for that long before a window closes, or as it opens if it's shorter than that.
+// Windows that barely meet may then take two wakeups.
 pub fn Scheduler.new(lead: Tolerance = 0s) -> Scheduler<K> {
   claim result.lead == lead
   claim result.totals == Totals { wakeups: 0, saved: 0, free_rides: 0 }
   claim every key: K { result.get(key) is none }
 
-  Scheduler { timetable: Timetable.new(), lead }
+  Scheduler { timetable: Timetable.new(lead), lead }
 }
 
 // Sets a timer, replacing any that has the same key. The next wakeup may now be sooner.
@@ -101,33 +102,25 @@ pub fn Scheduler.next_wakeup(self) -> Alarm<K>? {
     }
   }
 
-  // It's forced by a waking timer, whose window is open and closes within the lead.
+  // It's at the last safe moment of the waking timer that forces it, so that one's window is open.
   claim if result is some(alarm) {
     @get_waking(alarm.forced_by) is some(cause)
+      and cause.last_safe_moment(@lead) == alarm.at
       and cause.has_opened(0, alarm.at)
-      and cause.closes() - alarm.at <= @lead
   }
 
-  // No waking timer closes sooner than that one, and waiting longer wouldn't gather any more.
+  // No waking timer's last safe moment is sooner, and in a tie, none closes sooner than that one.
   claim if result is some(alarm) and @get(alarm.forced_by) is some(cause) {
     every key: K {
       if @get_waking(key) is some(other) {
-        cause.closes() <= other.closes() and not (alarm.at < other.opens() <= cause.closes())
+        (alarm.at, cause.closes()) <= (other.last_safe_moment(@lead), other.closes())
       }
     }
   }
 
-  // It comes the whole lead before that window closes, unless it waits for a waking timer to open.
-  claim if result is some(alarm) and @get(alarm.forced_by) is some(cause) {
-    cause.closes() - alarm.at == @lead or any key: K { @get_waking(key)?.opens() == alarm.at }
-  }
-
-  // Waiting until the first window closes lets as many others open as can.
-  (forced_by, deadline) = try @timetable.first_closing()
-
-  // The lead mustn't leave one of those behind, or it could need a wakeup of its own.
-  all_open = @timetable.last_opening(deadline) else panic("a window opens before it closes")
-  Alarm { at: max(deadline - @lead, all_open), forced_by }
+  // Waiting as long as is safe lets as many other windows open as can.
+  (forced_by, at) = try @timetable.most_urgent()
+  Alarm { at, forced_by }
 }
 
 // Fires every timer whose window has opened. Call it when `next_wakeup` says to, and whenever else

@@ -245,13 +245,68 @@ test "a lead lets a slow device wake inside the window" {
   expect wakeup.forced_by == "mail" and wakeup.fired[0].missed == 0
 }
 
-test "the lead is cut short for a waking timer, but not for a deferrable one" {
+test "the lead isn't cut short for another timer, waking or deferrable" {
   var timers = Scheduler<Text>.new(lead: 10s)
   timers.set("mail", window(10s, 60s))
   timers.set("news", window(55s, 90s))
   timers.set("logs", Schedule { ..window(58s, 90s), is_deferrable: true })
-  expect timers.next_wakeup() == Alarm { at: start + 55s, forced_by: "mail" }
-  expect timers.keys_fired_at(55s) == ["mail", "news"]
+  expect timers.next_wakeup() == Alarm { at: start + 50s, forced_by: "mail" }
+  expect timers.keys_fired_at(50s) == ["mail"]
+}
+
+// Sets one-time timers in this order, wakes when told, and returns each wakeup's time, the timer
+// that forced it, and what it saved.
+fn plan(lead: Tolerance, windows: [(Text, Schedule)]) -> List<(Duration, Text, i128)> {
+  var timers = Scheduler<Text>.new(lead), wakeups = List<(Duration, Text, i128)>()
+  for (key, schedule) in windows { timers.set(key, schedule) }
+  while timers.next_wakeup() is some(alarm) {
+    wakeups.push((alarm.at - start, alarm.forced_by, timers.wake(alarm.at).saved))
+  }
+
+  wakeups
+}
+
+test "with a lead, windows that only touch take two wakeups" {
+  windows: List<(Text, Schedule)> = [("a", window(0s, 10s)), ("b", window(10s, 20s))]
+  expect plan(0s, windows) == [(10s, "a", 1)]
+  expect plan(100ms, windows) == [(9.9s, "a", 0), (19.9s, "b", 0)]
+}
+
+test "windows that overlap by the lead share a wakeup" {
+  var timers = Scheduler<Text>.new(lead: 100ms)
+  timers.set("a", window(0s, 10s))
+  timers.set("b", window(9.9s, 20s))
+  expect timers.next_wakeup() == Alarm { at: start + 9.9s, forced_by: "a" }
+  wakeup = timers.wake(start + 10s)
+  expect wakeup.fired.map(firing => (firing.key, firing.missed)) == [("a", 0), ("b", 0)]
+  expect wakeup.saved == 1 and timers.next_wakeup() is none
+}
+
+test "the earliest last safe moment forces the wakeup, even if another window closes first" {
+  expect plan(100ms, [("a", window(10s, 10s)), ("b", window(0s, 10.05s))])
+    == [(9.95s, "b", 0), (10s, "a", 0)]
+}
+
+test "when last safe moments tie, the window that closes first forces the wakeup" {
+  exact = window(10s, 10s)
+  other = each(window(0s, 10.1s), window(10s, 10.05s))
+  expect plan(100ms, [("a", exact), ("b", other)]) == [(10s, "a", 1)]
+  expect plan(100ms, [("b", other), ("a", exact)]) == [(10s, "a", 1)]
+}
+
+test "a timer that's set after its last safe moment asks for a wakeup at once" {
+  var timers = Scheduler<Text>.new(lead: 10s)
+  expect timers.keys_fired_at(55s).is_empty()
+  timers.set("mail", window(10s, 60s))
+  expect timers.next_wakeup()?.at == start + 50s
+  expect timers.wake(start + 56s).fired.map(firing => firing.missed) == [0]
+}
+
+test "the longest lead wakes the device as each window opens, at either end of time" {
+  longest = 1us * (1 << 60)
+  end = 1us * (1 << 59)
+  windows: List<(Text, Schedule)> = [("last", window(end, end)), ("first", window(0s - end, 0s))]
+  expect plan(longest, windows) == [(0s - end, "first", 0), (end, "last", 0)]
 }
 
 test "a lead that's longer than the window doesn't wake the device for nothing" {

@@ -1,7 +1,7 @@
 // What happens on devices that wake late, early or by a clock that's wrong, and to deferrable
 // timers that no wakeup suits.
 
-import wakeups { Firing, Schedule, Scheduler, Totals }
+import wakeups { Alarm, Firing, Schedule, Scheduler, Totals }
 
 const start = Moment.epoch()
 
@@ -30,6 +30,30 @@ test "a slow device misses no poll, even if an upload opens just as the poll clo
   expect fired.sum(firing => firing.missed) == 0
   expect fired.sum(firing => firing.occurrences) == 287
   expect timers.totals == Totals { wakeups: 144, saved: 143 }
+}
+
+test "a wakeup that keeps its lead leaves the upload to share the next one" {
+  var timers = Scheduler<Text>.new(lead: 100ms)
+  timers.set("poll", Schedule { due: start, late: 1m, period: 10m })
+  timers.set("upload", Schedule { due: start + 1m, late: 9m + 30s, period: 10m })
+  expect timers.next_wakeup() == Alarm { at: start + 59.9s, forced_by: "poll" }
+  first = timers.wake(start + 59.9s + 1ms)
+  expect first.forced_by == "poll" and first.fired.map(firing => firing.key) == ["poll"]
+
+  expect timers.next_wakeup() == Alarm { at: start + 10m + 29.9s, forced_by: "upload" }
+  second = timers.wake(start + 10m + 29.9s + 1ms)
+  expect second.forced_by == "upload" and second.saved == 1
+  expect second.fired.map(firing => firing.key) == ["upload", "poll"]
+}
+
+test "a slow device misses no heartbeat, even if mail opens just as one closes" {
+  var timers = Scheduler<Text>.new(lead: 100ms)
+  timers.set("heartbeat", Schedule { due: start + 5m, early: 1m, period: 5m })
+  timers.set("mail", Schedule { due: start + 15m, late: 5m, period: 15m })
+  fired = run_for_a_day(edit timers, at => at + 20ms)
+  expect fired.sum(firing => firing.missed) == 0
+  expect fired.sum(firing => firing.occurrences) == 383
+  expect timers.totals == Totals { wakeups: 288, saved: 95 }
 }
 
 test "a slow device misses a timer that has no tolerance, whatever its lead" {

@@ -26,6 +26,8 @@ fn Pending.opens(self) -> Int { @due() - @setting.early }
 
 fn Pending.closes(self) -> Int { @due() + @setting.late }
 
+fn Pending.last_safe(self, lead: Int) -> Int { max(@closes() - lead, @opens()) }
+
 fn Pending.is_finished(self) -> Bool { @setting.period == 0 and @times_fired > 0 }
 
 fn Pending.schedule(self) -> Schedule {
@@ -40,10 +42,9 @@ fn Pending.schedule(self) -> Schedule {
 
 fn Model.alarm(self, lead: Int) -> Alarm<Int>? {
   waking = @timers.filter(timer => not timer.setting.is_deferrable)
-  deadline = try waking.map(timer => timer.closes()).min()
-  cause = try waking.first_where(timer => timer.closes() == deadline)
-  var at = deadline
-  while deadline - at < lead and not waking.any(timer => timer.opens() == at) { at -= 1 }
+  at = try waking.map(timer => timer.last_safe(lead)).min()
+  tied = waking.filter(timer => timer.last_safe(lead) == at)
+  cause = try tied.first_where(timer => tied.all(other => timer.closes() <= other.closes()))
   Alarm { at: moment(at), forced_by: cause.name }
 }
 
@@ -125,8 +126,9 @@ fn compare_with_model(lead: Span, steps: [Step]) {
 test "it agrees with the model" (lead: Span, steps: List<Step>) { compare_with_model(lead, steps) }
 
 // Random steps seldom make two repeating timers tie after they've fired, so this tries every pair
-// of small timers.
+// of small timers. The leads make none, some and most of their windows short.
 test "it breaks ties as the model does" {
+  lead: Span = each(0, 1, 2)
   var settings = List<Setting>()
   for first_due in 0..=2 {
     for (early, late) in [(0, 0), (0, 1), (1, 0), (1, 1)] {
@@ -143,17 +145,20 @@ test "it breaks ties as the model does" {
     for second in settings {
       // The keys are in the opposite order, so that they can't be what breaks a tie.
       sets: List<Step> = [:set(1, first), :set(0, second)]
-      compare_with_model(0, sets + wakeups)
+      compare_with_model(lead, sets + wakeups)
     }
   }
 }
 
-// Tries every set of times from 0 to 7, with a bit for each.
-fn fewest_wakeups(windows: [(Span, Span)]) -> Int? {
+// Tries every set of times from 0 to 7, with a bit for each. A time suits a window if it's inside
+// with the lead to spare, or is the opening.
+fn fewest_wakeups(windows: [(Span, Span)], lead: Span) -> Int? {
   var sizes = List<Int>()
   for bits in 0..256 {
     times = List.filled_by(8, time => time).filter(time => ((bits >> time) & 1) == 1)
-    if windows.all(((a, b)) => times.any(time => min(a, b) <= time <= max(a, b))) {
+    if windows.all(
+      ((a, b)) => times.any(time => time == min(a, b) or min(a, b) < time <= max(a, b) - lead)
+    ) {
       sizes.push(times.size)
     }
   }
@@ -161,7 +166,7 @@ fn fewest_wakeups(windows: [(Span, Span)]) -> Int? {
   sizes.min()
 }
 
-test "a search of every plan finds none with fewer wakeups" (
+test "a search of every plan finds no safe one with fewer wakeups" (
   lead: Span,
   windows: List<(Span, Span)>,
 ) {
@@ -175,6 +180,6 @@ test "a search of every plan finds none with fewer wakeups" (
   }
 
   while timers.next_wakeup() is some(alarm) { _ = timers.wake(alarm.at) }
-  expect timers.totals.wakeups == fewest_wakeups(windows)
+  expect timers.totals.wakeups == fewest_wakeups(windows, lead)
   expect timers.totals.saved == windows.size - timers.totals.wakeups
 }
