@@ -1,7 +1,7 @@
 // What happens on devices that wake late, early or by a clock that's wrong, and to deferrable
 // timers that no wakeup suits.
 
-import wakeups { Alarm, Firing, Schedule, Scheduler, Totals }
+import wakeups { Alarm, Firing, Period, Schedule, Scheduler, Totals }
 
 const start = Moment.epoch()
 
@@ -96,11 +96,26 @@ test "a deferrable timer that opens after the last wakeup is left waiting" {
   expect timers.next_wakeup() is none and timers.get("logs") is not none
 }
 
-test "a lone timer that oversleeps into its next window reports a saving" {
+test "a lone timer that oversleeps into its next window saves nothing" {
   var timers = Scheduler<Text>.new()
   timers.set("poll", Schedule { due: start, late: 1m, period: 10m })
   wakeup = timers.wake(start + 10m)
-  expect wakeup.forced_by == "poll" and wakeup.fired[0].missed == 1 and wakeup.saved == 1
+  expect wakeup.forced_by == "poll"
+  expect wakeup.fired == [Firing { key: "poll", due: start, occurrences: 2, missed: 1 }]
+  expect wakeup.saved == 0
+  expect timers.totals == Totals { wakeups: 1, saved: 0 }
+}
+
+test "a timer that shares an overslept wakeup saves one, whether or not the cause hit a window" {
+  for (period, occurrences) in [(Period.of(10m), 2), (none, 1)] {
+    var timers = Scheduler<Text>.new()
+    timers.set("poll", Schedule { due: start, late: 1m, period })
+    timers.set("mail", Schedule { due: start + 9m, late: 5m })
+    wakeup = timers.wake(start + 10m)
+    expect wakeup.forced_by == "poll"
+    expect wakeup.fired[0] == Firing { key: "poll", due: start, occurrences, missed: 1 }
+    expect wakeup.saved == 1
+  }
 }
 
 test "one reading of a clock that's a year fast stops a repeating timer for a year" {
