@@ -164,6 +164,15 @@ pub fn Scheduler.wake(edit self, now: Moment) -> Wakeup<K> {
     == result.fired.sum(firing => (old self).waking_hits(firing)) - Int(forced_in_time)
   claim result.saved >= 0 and @totals.saved == old @totals.saved + result.saved
 
+  // A timer that wakes the device for a single occurrence, and shares it with none, saves nothing.
+  claim every firing in result.fired {
+    if result.forced_by == firing.key
+        and (old self).waking_hits(firing) == 1
+        and result.fired.sum(each => (old self).waking_hits(each)) == 1 {
+      result.saved == 0
+    }
+  }
+
   claim @totals.free_rides
     == old @totals.free_rides + result.fired.sum(firing => (old self).free_rides(firing))
 
