@@ -18,8 +18,10 @@ None.
 - A fixed set of one-time waking timers is finished, and no plan that wakes between each one's
   opening and its last safe moment has fewer wakeups. With no lead, that's the spec's minimum.
 - A repeating timer never drifts: its occurrences are whole periods after its first due time.
-- `saved` counts the waking occurrences that fired in their windows without forcing the wakeup, and
-  `free_rides` counts the deferrable occurrences that fired.
+- `saved` counts the waking occurrences that fired in their windows, less one if any of them belongs
+  to the timer that forced the wakeup. So if there's only one, and its timer forced the wakeup,
+  nothing is saved.
+- `free_rides` counts the deferrable occurrences that fired.
 - `totals` starts at zero, and only `wake` changes it.
 - Setting or canceling a timer leaves the others alone.
 

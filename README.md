@@ -94,7 +94,9 @@ sleep, a repeating timer fires once with a count, and then keeps its old beat. O
 come together if `early + late` is a whole period or more.
 
 **`saved`** compares with giving each occurrence of a waking timer a wakeup of its own. A missed one
-saves nothing. Deferrable timers would never have woken the device, so they count as `free_rides`.
+saves nothing. A forced wakeup is charged to one occurrence of the forcing timer that fired inside
+its window, if there is one, and the others count in full. Deferrable timers would never have woken
+the device, so they count as `free_rides`.
 
 ## What's proved
 
@@ -124,8 +126,10 @@ The laws about runs, which take more than one call, are in proved.stet.
   With no lead, that's every plan that hits their windows. This isn't promised for repeating timers.
 
 **Counting**
-- A wakeup's `saved` is exactly the number of waking occurrences that fired in their windows, other
-  than the one that forced it.
+- A wakeup's `saved` is exactly the number of waking occurrences that fired in their windows, less
+  one if any of them belongs to the timer that forced it.
+- If only one waking occurrence fires in its window, and its timer forced the wakeup, nothing is
+  saved, however late the device is.
 - `totals` starts at zero, and only `wake` changes it. Each call adds its `saved`, its deferrable
   occurrences, and one wakeup if it was forced.
 - For a fixed set of one-time timers and a caller who wakes when told, the savings add up to the

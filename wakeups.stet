@@ -157,11 +157,10 @@ pub fn Scheduler.wake(edit self, now: Moment) -> Wakeup<K> {
     result.forced_by is none and @totals.wakeups == old @totals.wakeups
   }
 
-  // Each waking occurrence that fires in its window would have needed a wakeup of its own. The one
-  // that forced this wakeup did need it.
-  spec forced_in_time = (old self).is_in_time(result.forced_by, now)
-  claim result.saved
-    == result.fired.sum(firing => (old self).waking_hits(firing)) - Int(forced_in_time)
+  // Each waking occurrence that fires in its window would have needed a wakeup of its own. If the
+  // timer that forced this wakeup has any, one of them did need it.
+  spec is_charged = (old self).hits_a_window(result.forced_by, now)
+  claim result.saved == result.fired.sum(firing => (old self).waking_hits(firing)) - Int(is_charged)
   claim result.saved >= 0 and @totals.saved == old @totals.saved + result.saved
 
   // A timer that wakes the device for a single occurrence, and shares it with none, saves nothing.
@@ -202,7 +201,7 @@ pub fn Scheduler.wake(edit self, now: Moment) -> Wakeup<K> {
     invariant saved >= 0
     invariant saved
       == fired.sum(firing => (old self).waking_hits(firing))
-        - if (old self).is_in_time(forced_by, now) {
+        - if (old self).hits_a_window(forced_by, now) {
           fired.count(firing => forced_by == firing.key)
         } else {
           0
@@ -230,7 +229,7 @@ pub fn Scheduler.wake(edit self, now: Moment) -> Wakeup<K> {
   prove if forced_by is some(cause) { fired.count(firing => firing.key == cause) == 1 }
   prove saved
     == fired.sum(firing => (old self).waking_hits(firing))
-      - Int((old self).is_in_time(forced_by, now))
+      - Int((old self).hits_a_window(forced_by, now))
 
   if forced_by is not none { @totals.wakeups += 1 }
   @totals.saved = @totals.saved.checked_add(saved) else panic("fewer than 2^127 wakeups are saved")
@@ -252,10 +251,11 @@ fn firing_of<K: Copy + Owned>(key: K, schedule: Schedule, now: Moment) -> Firing
   }
 }
 
-// Each occurrence saves a wakeup, unless it was missed or it's the one that forced this wakeup.
-// That one is its timer's first, so if any were missed it's among them.
+// Each occurrence that's inside its window saves a wakeup, except that a forced wakeup is charged
+// to one of its timer's.
 fn Firing.wakeups_saved<K: Key + Owned>(self, forced_by: K?) -> Int {
-  if forced_by == @key and @missed == 0 { @occurrences - 1 } else { @occurrences - @missed }
+  hits = @occurrences - @missed
+  if forced_by == @key and hits > 0 { hits - 1 } else { hits }
 }
 
 pub spec fn Scheduler.get_waking(self, key: K) -> Schedule? { @timetable.get_waking(key) }
@@ -276,9 +276,11 @@ spec fn Scheduler.may_fire(self, firing: Firing<K>, now: Moment) -> Bool {
     and firing.missed == schedule.closed_before(now)
 }
 
-// The key is that of a timer whose next window hasn't closed.
-spec fn Scheduler.is_in_time(self, key: K?, now: Moment) -> Bool {
-  key is some(name) and @get(name) is some(schedule) and not schedule.has_closed(0, now)
+// The key is that of a timer that has an occurrence whose window has opened and hasn't closed.
+spec fn Scheduler.hits_a_window(self, key: K?, now: Moment) -> Bool {
+  key is some(name)
+    and @get(name) is some(schedule)
+    and schedule.closed_before(now) < schedule.opened_by(now)
 }
 
 // Counts the firing's occurrences that are of a waking timer, and are inside their windows.

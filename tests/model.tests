@@ -60,16 +60,15 @@ fn Model.wake(edit self, lead: Int, now: Int) -> Wakeup<Int> {
   opened.sort_by(timer => (timer.setting.is_deferrable, timer.opens()))
   @timers.retain(timer => timer.opens() > now)
 
-  var fired = List<Firing<Int>>(), saved = 0
+  var fired = List<Firing<Int>>(), saved = 0, is_charged = false
   for edit timer in opened {
     var firing = Firing { key: timer.name, due: moment(timer.due()), occurrences: 0, missed: 0 }
     while not timer.is_finished() and timer.opens() <= now {
       is_missed = timer.closes() < now
-      is_cause = forced_by == timer.name and firing.occurrences == 0
       if timer.setting.is_deferrable {
         @totals.free_rides += 1
-      } else if not is_missed and not is_cause {
-        saved += 1
+      } else if not is_missed {
+        if forced_by == timer.name and not is_charged { is_charged = true } else { saved += 1 }
       }
 
       if is_missed { firing.missed += 1 }
