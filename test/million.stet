@@ -1,18 +1,18 @@
 // Runs a million timers, which would take hours if any call had to look at all of them.
 
 import random
-import wakeups { Schedule, Scheduler }
+import wakeups { Schedule, Scheduler, Tolerance }
 
 const timer_count = 1_000_000
 
 data WrongCount { group_size: Int, fired: Int, wakeups: Int }
 
 // Sets the timers in a random order. The windows in a group overlap, and no others do.
-fn run_in_groups(group_size: Int) {
+fn run_in_groups(group_size: Int, lead: Tolerance) {
   var keys = List.filled_by(timer_count, key => key), rng = random.new(1)
   rng.shuffle(edit keys)
 
-  var timers = Scheduler<Int>.new(lead: 1s)
+  var timers = Scheduler<Int>.new(lead)
   for key in keys {
     due = Moment.epoch() + 1m * (key / group_size) + 1us * (key % group_size)
     timers.set(key, Schedule { due, early: 5s, late: 5s })
@@ -29,5 +29,8 @@ fn run_in_groups(group_size: Int) {
 }
 
 fn main() {
-  for group_size in [1, timer_count] { run_in_groups(group_size) }
+  for group_size in [1, timer_count] { run_in_groups(group_size, lead: 1s) }
+
+  // This lead is longer than the windows, which are then indexed another way.
+  run_in_groups(1, lead: 1m)
 }
