@@ -37,7 +37,7 @@ None.
   one, even at no cost, and one that fires after its window is marked as missed.
 - A call of `wake` before the time that was asked for has no `forced_by`, and isn't counted in
   `totals.wakeups`.
-- Savings are measured against a wakeup for each occurrence, even if two are due at the same instant.
+- Savings are measured against a wakeup for each occurrence, even if two are due together.
 - A waking timer can be set after its last safe moment. The next wakeup is then in the past, which
   means "wake at once", and the timer fires as missed if its window has closed by then.
 - A repeating timer ends when its next due time would be past the last Moment, about 18,000 years

@@ -78,8 +78,8 @@ missed.
 - **A lead can cost wakeups,** since it's never given up to share one. Windows from 0s to 10s and
   from 10s to 20s take one wakeup with no lead, and two with a lead of 100ms, at 9.9s and 19.9s. It
   can separate the occurrences of a repeating timer in the same way.
-- **A window that's shorter than the lead can still be missed.** So a slow device always reports a
-  timer with no tolerance, which is the default, as missed.
+- **A window that's shorter than the lead can still be missed.** So a device that wakes late reports
+  a timer with no tolerance, which is the default, as missed.
 
 **If your alarm is coarse, round `at` up,** and add that step to the lead. A wakeup before `at` is
 taken for one that happened anyway, so it's reported as a saving. It may also fire nothing, and ask
@@ -114,12 +114,13 @@ The laws about runs, which take more than one call, are in proved.stet.
 - A caller who wakes when told, or sooner, misses no waking timer's window. That holds over a whole
   run in which timers are also set and canceled, in any order. A timer that's set after its window
   has closed is the only exception, and it makes no other timer late.
-- A deferrable timer never forces a wakeup. The wakeup is at the earliest last safe moment of any
-  waking timer, and names a timer whose moment that is. In a tie, it's one whose window closes first.
+- A deferrable timer never forces a wakeup.
+- The next wakeup is at the earliest last safe moment of any waking timer, and names a timer whose
+  moment that is. In a tie, it's one whose window closes first.
 - A device that's never later than its lead misses no waking window that's at least as long as the
   lead and was set by its last safe moment. That too holds over a whole run, whatever other timers
-  are set or canceled. If the device is quicker than its lead, a window only has to be as long as the
-  real delay, and to be set that long before it closes.
+  are set or canceled. If the device is quicker than its lead, a window only has to be as long as
+  the real delay, and to be set that long before it closes.
 - After a wakeup, the next one is at a later time, if only by a microsecond.
 - For a fixed set of one-time timers, waking when told comes to an end with no waking timer left. No
   plan that wakes between each waking timer's opening and its last safe moment has fewer wakeups.
