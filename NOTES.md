@@ -14,21 +14,35 @@ None.
   tie, the window that closes first wins.
 - A device that's never later than its lead misses no waking window that's at least as long as the
   lead and was set by its last safe moment, whatever other timers are set or canceled.
-- After a wakeup, the next one is at a later time.
+- For both rules about missing no window, a pinned timer counts as set anew when the clock is changed
+  forward. An unpinned timer keeps them through any change.
+- Just after a wakeup, the next one is at a later time.
 - A fixed set of one-time waking timers is finished, and no plan that wakes between each one's
   opening and its last safe moment has fewer wakeups. With no lead, that's the spec's minimum.
-- A repeating timer never drifts: its occurrences are whole periods after its first due time.
+- A repeating timer never drifts: its occurrences are whole periods after its first due time. For an
+  unpinned timer, that's with the reported changes of the clock taken out.
 - `saved` counts the waking occurrences that fired in their windows, less one if any of them belongs
   to the timer that forced the wakeup. So if there's only one, and its timer forced the wakeup,
   nothing is saved.
 - `free_rides` counts the deferrable occurrences that fired.
 - `totals` starts at zero, and only `wake` changes it.
 - Setting or canceling a timer leaves the others alone.
+- The list has every timer that's set, once, with its schedule from the next occurrence on. Listing
+  and saving change nothing.
+- A restored scheduler answers every later series of calls exactly as the saved one would have, ties
+  and totals included. So an older save fires again whatever has fired since.
+- No bytes make restoring panic, or give a scheduler that breaks these rules. A save is refused if
+  it's empty, cut short, added to or changed in any one byte, or has an unknown version or an
+  impossible value.
+- Through any changes of the clock, an unpinned timer keeps the time left until each occurrence, and
+  a pinned timer keeps its due times.
+- A change of the clock fires nothing, and alters only due times. If it would move a next due time
+  outside the range of times, it's refused and moves nothing.
 
 ## Other rules
-- Timers come out of a wakeup in order of their due times. Among equal due times, waking timers come
-  before deferrable ones, then the window that opened first, and then the timer that has waited
-  longest.
+- Timers are listed, and come out of a wakeup, in order of their due times. Among equal due times,
+  waking timers come before deferrable ones, then the window that opens first, and then the timer
+  that has waited longest.
 - If several timers tie on both their last safe moments and their closings, the one that has waited
   longest, since it was set or last fired, forces the wakeup. Of timers that last fired in the same
   wakeup, the one whose window had opened first counts as having waited longer. If those opened
