@@ -3,6 +3,9 @@
 import sorted { SortedMap }
 import ./schedule { Schedule, Tolerance }
 
+// A timer that's set, with its schedule from the next occurrence on.
+pub data Timer<K: Owned> { key: K, schedule: Schedule }
+
 // The serial number orders timers whose times tie, so that callers' keys needn't have an order.
 type Row { schedule: Schedule, serial: Int }
 
@@ -79,6 +82,13 @@ pub fn Timetable.new(lead: Tolerance) -> Timetable<K> {
 }
 
 pub fn Timetable.get(self, key: K) -> Schedule? { @rows.get(key)?.schedule }
+
+// Returns every timer, starting with the one that has waited longest.
+pub fn Timetable.by_longest_wait(self) -> List<Timer<K>> {
+  var entries = @rows.entry_list()
+  entries.sort_by_int(entry => entry.value.serial)
+  entries.map(entry => Timer { key: entry.key, schedule: entry.value.schedule })
+}
 
 pub fn Timetable.put(edit self, key: K, schedule: Schedule) {
   claim @get(key) == schedule

@@ -8,12 +8,13 @@ pub module
 must only panic explicitly
 
 import ./schedule as schedules
-import ./timetable { Timetable }
+import ./timetable as timetables { Timetable }
 
 pub type Schedule = schedules.Schedule
 pub type Tolerance = schedules.Tolerance
 pub type Period = schedules.Period
 pub type Count = schedules.Count
+pub type Timer<K: Owned> = timetables.Timer<K>
 
 // A set of timers. Each has a key of the caller's choosing, such as a name or a case of a variant.
 pub type Scheduler<K: Key + Copy + Owned> {
@@ -89,6 +90,15 @@ pub fn Scheduler.cancel(edit self, key: K) -> ignorable Schedule? {
 
 // Returns the schedule of a timer that has yet to fire. Its `due` is that of the next occurrence.
 pub fn Scheduler.get(self, key: K) -> Schedule? { @timetable.get(key) }
+
+// Returns every timer that's set, in order of their due times, with ties as in a wakeup's report.
+pub fn Scheduler.list(self) -> List<Timer<K>> {
+  var timers = @timetable.by_longest_wait()
+  timers.sort_by(
+    timer => (timer.schedule.due, timer.schedule.is_deferrable, timer.schedule.opens())
+  )
+  timers
+}
 
 // Says when to wake next, or returns none if no timer needs a wakeup. If that time has passed, wake
 // at once.

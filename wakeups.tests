@@ -96,6 +96,7 @@ test "equal due times go by kind, then by opening, and then by the longest wait"
   timers.set("older", Schedule { due, late: 1m })
   timers.set("newer", Schedule { due })
   timers.set("opens first", Schedule { due, early: 1m })
+  expect timers.list().map(timer => timer.key) == ["opens first", "older", "newer", "deferrable"]
   expect timers.keys_fired_at(5m) == ["opens first", "older", "newer", "deferrable"]
 }
 
@@ -104,6 +105,22 @@ test "many timers with the same schedule fire in the order that they were set, e
   var timers = Scheduler<Int>.new()
   for key in keys { timers.set(key, Schedule { due: start, period: 1m }) }
   for beat in 0..3 { expect timers.keys_fired_at(1m * beat) == keys }
+}
+
+test "the list has each timer that's still set, from its next occurrence on" {
+  poll = Schedule { due: start + 1m, late: 1m, period: 10m }
+  var timers = Scheduler<Text>.new()
+  expect timers.list().is_empty()
+  timers.set("poll", poll)
+  timers.set("fired", window(1m, 2m))
+  timers.set("canceled", window(3m, 4m))
+  timers.set("backup", window(5m, 20m))
+  timers.cancel("canceled")
+  expect timers.keys_fired_at(2m) == ["poll", "fired"]
+  expect timers.list() == [
+    Timer { key: "backup", schedule: window(5m, 20m) },
+    Timer { key: "poll", schedule: Schedule { ..poll, due: start + 11m } },
+  ]
 }
 
 type Job = backup | retry(Int)

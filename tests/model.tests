@@ -2,7 +2,7 @@
 // in whole microseconds, looks at one occurrence at a time, and uses none of the package's
 // arithmetic.
 
-import wakeups { Alarm, Firing, Schedule, Scheduler, Totals, Wakeup }
+import wakeups { Alarm, Firing, Schedule, Scheduler, Timer, Totals, Wakeup }
 
 // The ranges are small, so that windows often overlap and tie.
 type Name = Int where 0 <= it <= 4
@@ -85,6 +85,18 @@ fn Model.wake(edit self, lead: Int, now: Int) -> Wakeup<Int> {
   Wakeup { forced_by, fired: fired.sorted_by(firing => firing.due), saved }
 }
 
+// Picks out the first timer again and again. In a tie, that's the one that has waited longest.
+fn Model.list(self) -> List<Timer<Int>> {
+  var left = copy @timers, listed = List<Timer<Int>>()
+  while left.find_min_by(each => (each.due(), each.setting.is_deferrable, each.opens()))
+      is some(at) {
+    timer = left.remove(at)
+    listed.push(Timer { key: timer.name, schedule: timer.schedule() })
+  }
+
+  listed
+}
+
 fn wake_both(edit timers: Scheduler<Int>, edit model: Model, lead: Int, now: Int) -> Wakeup<Int> {
   wakeup = timers.wake(moment(now))
   expect wakeup == model.wake(lead, now)
@@ -116,6 +128,7 @@ fn compare_with_model(lead: Span, steps: [Step]) {
 
     expect timers.next_wakeup() == model.alarm(lead)
     expect timers.totals == model.totals
+    expect timers.list() == model.list()
     for name in 0..=4 {
       expect timers.get(name) == model.timers.first_where(timer => timer.name == name)?.schedule()
     }
