@@ -20,6 +20,9 @@ pub data Schedule {
   // A deferrable timer never wakes the device. Once its window has opened it fires at the next
   // wakeup, even if the window has closed by then.
   is_deferrable: Bool = false,
+  // A pinned timer keeps its due times when the clock is changed, like an alarm for 07:00. Any
+  // other timer measures time passing, so it keeps the time that it has left.
+  is_pinned: Bool = false,
 }
 
 pub fn Schedule.opens(self) -> Moment {
@@ -80,6 +83,14 @@ pub fn Schedule.remaining_after(self, now: Moment) -> Schedule? {
   if now < @opens() { return self }
   period = try @period
   due = try Moment.checked_from_micros(@due.micros() + period.micros() * @opened_by(now))
+  Schedule { ..self, due }
+}
+
+// Returns the schedule on a clock that has jumped forward by `jump`, or back if that's negative.
+// It's none if the due time would be outside a Moment's range.
+pub fn Schedule.after_jump(self, jump: Duration) -> Schedule? {
+  if @is_pinned { return self }
+  due = try Moment.checked_from_micros(@due.micros() + jump.micros())
   Schedule { ..self, due }
 }
 

@@ -81,6 +81,13 @@ pub fn Timetable.new(lead: Tolerance) -> Timetable<K> {
   }
 }
 
+// The first of the timers counts as having waited longest.
+pub fn Timetable.of(lead: Tolerance, timers: [Timer<K>]) -> Timetable<K> {
+  var timetable = Timetable<K>.new(lead)
+  for timer in timers { timetable.put(timer.key, timer.schedule) }
+  timetable
+}
+
 pub fn Timetable.get(self, key: K) -> Schedule? { @rows.get(key)?.schedule }
 
 // Returns every timer, starting with the one that has waited longest.

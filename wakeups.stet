@@ -61,6 +61,13 @@ pub data Totals {
   free_rides: i128 = 0,
 }
 
+// A change of the clock would have moved a timer's next due time outside a Moment's range.
+pub data OutOfRange {}
+
+OutOfRange is Shown {
+  fn text(self) -> LogLine { "the change of the clock would move a timer out of range" }
+}
+
 // A real device wakes a little after it's told to, so give it a `lead` that covers the delay. Each
 // wakeup is asked for that long before a window closes, or as it opens if it's shorter than that.
 // Windows that barely meet may then take two wakeups.
@@ -266,6 +273,17 @@ fn firing_of<K: Copy + Owned>(key: K, schedule: Schedule, now: Moment) -> Firing
 fn Firing.wakeups_saved<K: Key + Owned>(self, forced_by: K?) -> Int {
   hits = @occurrences - @missed
   if forced_by == @key and hits > 0 { hits - 1 } else { hits }
+}
+
+// Reports that the clock was changed, or restarted. `from` and `to` are the old and the new clock's
+// readings of the same instant. Unpinned timers move by the difference, and nothing fires.
+pub fn Scheduler.change_clock(edit self, from: Moment, to: Moment) fails OutOfRange {
+  var timers = @timetable.by_longest_wait()
+  for edit timer in timers {
+    timer.schedule = timer.schedule.after_jump(to - from) else fail OutOfRange {}
+  }
+
+  @timetable = Timetable.of(@lead, timers)
 }
 
 pub spec fn Scheduler.get_waking(self, key: K) -> Schedule? { @timetable.get_waking(key) }

@@ -8,19 +8,35 @@ import wakeups { Alarm, Firing, Schedule, Scheduler, Timer, Totals, Wakeup }
 type Name = Int where 0 <= it <= 4
 type Tick = Int where -5 <= it <= 30
 type Span = Int where 0 <= it <= 7
-type Step = set(Name, Setting) | cancel(Name) | wake_at(Tick) | wake_when_told
+
+type Step =
+  | set(Name, Setting)
+  | cancel(Name)
+  | wake_at(Tick)
+  | wake_when_told
+  | change_clock(Tick, Tick)
 
 // A timer with a period of 0 fires once.
-data Setting { first_due: Tick, early: Span, late: Span, period: Span, is_deferrable: Bool }
+data Setting {
+  first_due: Tick,
+  early: Span,
+  late: Span,
+  period: Span,
+  is_deferrable: Bool,
+  is_pinned: Bool = false,
+}
 
-data Pending { name: Int, setting: Setting, times_fired: Int = 0 }
+// `jumps` adds up the changes of the clock since the timer was set.
+data Pending { name: Int, setting: Setting, times_fired: Int = 0, jumps: Int = 0 }
 
 // The timer that has waited longest is first.
 data Model { timers: List<Pending> = [], totals: Totals = Totals {} }
 
 fn moment(tick: Int) -> Moment { Moment.epoch() + 1us * tick }
 
-fn Pending.due(self) -> Int { @setting.first_due + @setting.period * @times_fired }
+fn Pending.due(self) -> Int {
+  @setting.first_due + @setting.period * @times_fired + if @setting.is_pinned { 0 } else { @jumps }
+}
 
 fn Pending.opens(self) -> Int { @due() - @setting.early }
 
@@ -37,6 +53,7 @@ fn Pending.schedule(self) -> Schedule {
     late: 1us * @setting.late,
     period: if @setting.period == 0 { none } else { 1us * @setting.period },
     is_deferrable: @setting.is_deferrable,
+    is_pinned: @setting.is_pinned,
   }
 }
 
@@ -124,6 +141,10 @@ fn compare_with_model(lead: Span, steps: [Step]) {
         expect wakeup.fired.any(firing => firing.key == alarm.forced_by)
         expect wakeup.fired.all(firing => firing.missed == 0 or deferrable.has(firing.key))
       }
+      :change_clock(from, to) => {
+        timers.change_clock(moment(from), moment(to))
+        for edit timer in model.timers { timer.jumps += to - from }
+      }
     }
 
     expect timers.next_wakeup() == model.alarm(lead)
@@ -160,6 +181,19 @@ test "it breaks ties as the model does" {
       compare_with_model(lead, sets + wakeups)
     }
   }
+}
+
+// A change of the clock can make a tie between timers that had none, whichever was due first.
+test "it breaks ties as the model does after a change of the clock" {
+  var steps = List<Step>()
+  for name in [2, 0, 1] {
+    (first_due, is_pinned) = each((0, false), (1, true), (2, false))
+    setting = Setting { first_due, early: 0, late: 1, period: 2, is_deferrable: false, is_pinned }
+    steps.push(:set(name, setting))
+  }
+
+  for to in [each(0, 2), each(0, 2)] { steps += [:change_clock(1, to), :wake_when_told] }
+  compare_with_model(each(0, 2), steps)
 }
 
 // Tries every set of times from 0 to 7, with a bit for each. A time suits a window if it's inside

@@ -1,0 +1,90 @@
+// What happens when a caller reports that the clock was changed.
+
+import wakeups { Alarm, Firing, OutOfRange, Schedule, Scheduler, Totals, Wakeup }
+
+const start = Moment.epoch()
+const first_time = start - 1us * (1 << 59)
+const last_time = start + 1us * (1 << 59)
+const heartbeat = Schedule { due: start + 5m, early: 1m, period: 5m }
+
+// Wakes when told, and returns each wakeup's time, the timer that forced it, and those that fired.
+fn run_to_the_end(edit timers: Scheduler<Text>) -> List<(Duration, Text, List<Text>)> {
+  var wakeups = List<(Duration, Text, List<Text>)>()
+  while timers.next_wakeup() is some(alarm) {
+    keys = timers.wake(alarm.at).fired.map(firing => firing.key)
+    wakeups.push((alarm.at - start, alarm.forced_by, keys))
+  }
+
+  wakeups
+}
+
+test "going from 1970 to 2027 fires no timeout, and misses no heartbeat" {
+  today = start + 24h * 365 * 57
+  var timers = Scheduler<Text>.new()
+  timers.set("heartbeat", heartbeat)
+  timers.set("timeout", Schedule { due: start + 30m })
+  timers.change_clock(from: start, to: today)
+  expect timers.wake(today).fired.is_empty()
+  expect timers.get("heartbeat") == Schedule { ..heartbeat, due: today + 5m }
+  expect timers.get("timeout") == Schedule { due: today + 30m }
+}
+
+test "a jump past a pinned timer's windows is like a long sleep, for that timer alone" {
+  var timers = Scheduler<Text>.new()
+  timers.set("heartbeat", heartbeat)
+  timers.set("report", Schedule { due: start + 1h, late: 10m, period: 1h, is_pinned: true })
+  timers.change_clock(from: start + 2m, to: start + 3h + 5m)
+  expect timers.totals == Totals {}
+  expect timers.next_wakeup()?.at == start + 1h + 10m
+  expect timers.wake(start + 3h + 5m) == Wakeup<Text> {
+    forced_by: "report",
+    fired: [Firing { key: "report", due: start + 1h, occurrences: 3, missed: 2 }],
+    saved: 0,
+  }
+
+  due = start + 3h + 8m
+  expect timers.next_wakeup() == Alarm { at: due, forced_by: "heartbeat" }
+  expect timers.wake(due).fired == [Firing { key: "heartbeat", due, occurrences: 1, missed: 0 }]
+}
+
+test "a change keeps who has waited longest, and the opposite change undoes it" {
+  var timers = Scheduler<Text>.new()
+  timers.set("a", Schedule { due: start + 10s, late: 5s })
+  timers.set("b", Schedule { due: start + 70s, late: 5s, is_pinned: true })
+  timers.set("c", Schedule { due: start + 10s, late: 5s })
+  timers.change_clock(from: start, to: start + 60s)
+  var undone = copy timers
+  expect run_to_the_end(edit timers) == [(75s, "a", ["a", "b", "c"])]
+  expect timers.totals == Totals { wakeups: 1, saved: 2 }
+
+  undone.change_clock(from: start + 60s, to: start)
+  expect run_to_the_end(edit undone) == [(15s, "a", ["a", "c"]), (75s, "b", ["b"])]
+}
+
+test "a change that would move a timer past the last time is refused, and moves nothing" {
+  var timers = Scheduler<Text>.new()
+  timers.set("a", Schedule { due: start + 10s })
+  timers.set("b", Schedule { due: last_time - 1s, is_deferrable: each(false, true) })
+  expect timers.change_clock(from: start, to: start + 2s) fails OutOfRange {}
+  expect timers.list().map(timer => timer.schedule.due) == [start + 10s, last_time - 1s]
+
+  timers.change_clock(from: start, to: start + 1s)
+  expect timers.list().map(timer => timer.schedule.due) == [start + 11s, last_time]
+}
+
+test "a pinned timer near the last time doesn't stop a change" {
+  var timers = Scheduler<Text>.new()
+  timers.set("a", Schedule { due: start + 10s })
+  timers.set("b", Schedule { due: last_time - 1s, is_pinned: true })
+  timers.change_clock(from: start, to: start + 2s)
+  expect timers.list().map(timer => timer.schedule.due) == [start + 12s, last_time - 1s]
+}
+
+test "a timer can be moved from the last time to the first, with its whole window, but no further" {
+  var timers = Scheduler<Text>.new()
+  timers.set("a", Schedule { due: last_time, early: 1s, late: 5s })
+  timers.change_clock(from: last_time, to: first_time)
+  expect timers.next_wakeup()?.at == first_time + 5s
+  expect timers.change_clock(from: start + 1us, to: start) fails OutOfRange {}
+  expect timers.get("a") == Schedule { due: first_time, early: 1s, late: 5s }
+}
