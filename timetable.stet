@@ -88,6 +88,8 @@ pub fn Timetable.of(lead: Tolerance, timers: [Timer<K>]) -> Timetable<K> {
   timetable
 }
 
+pub fn Timetable.size(self) -> Size { @rows.size }
+
 pub fn Timetable.get(self, key: K) -> Schedule? { @rows.get(key)?.schedule }
 
 // Returns every timer, starting with the one that has waited longest.

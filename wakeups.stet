@@ -7,6 +7,8 @@ pub module
 
 must only panic explicitly
 
+import bytes { Anywhere, Bytes }
+import ./envelope
 import ./schedule as schedules
 import ./timetable as timetables { Timetable }
 
@@ -66,6 +68,32 @@ pub data OutOfRange {}
 
 OutOfRange is Shown {
   fn text(self) -> LogLine { "the change of the clock would move a timer out of range" }
+}
+
+// A save is an envelope that holds this byte, and then the bytes of a Save.
+const save_version: u8 = 1
+
+// The timer that has waited longest is first, which is all that it takes to decide ties.
+data Save<K: Owned> { lead: Tolerance, totals: Totals, timers: List<Timer<K>> }
+
+Save<K: Owned + Bytes<For>> is Bytes
+
+// Why some bytes couldn't be restored.
+pub type BadSave =
+  // They're empty, or were cut short, added to or changed.
+  | damaged
+  | unknown_version(u8)
+  // They're intact, but hold an impossible value, or keys of another type.
+  | invalid
+
+BadSave is Shown {
+  fn text(self) -> LogLine {
+    match self {
+      :damaged => "the saved timers are damaged"
+      :unknown_version(version) => "the saved timers have the unknown format version {version}"
+      :invalid => "the saved timers have an impossible value, or keys of another type"
+    }
+  }
 }
 
 // A real device wakes a little after it's told to, so give it a `lead` that covers the delay. Each
@@ -284,6 +312,39 @@ pub fn Scheduler.change_clock(edit self, from: Moment, to: Moment) fails OutOfRa
   }
 
   @timetable = Timetable.of(@lead, timers)
+}
+
+// Returns bytes from which `restore` can make this scheduler again, in a later run. It only fails
+// if the keys' type contains itself, and a key is nested too deeply to be read back.
+pub fn Scheduler.save<K: Key + Copy + Owned + Bytes<Anywhere>>(self) -> List<u8> fails TooDeep {
+  var contents: List<u8> = [save_version]
+  bytes.encode_deep_to(
+    Save { lead: @lead, totals: @totals, timers: @timetable.by_longest_wait() },
+    edit contents,
+  )
+  envelope.wrap(contents)
+}
+
+// Makes a scheduler that answers exactly as the saved one would have. Nothing fires or moves, so if
+// the clock has restarted since, call `change_clock` next.
+pub fn Scheduler.restore<K: Key + Copy + Owned + Bytes<Anywhere>>(saved: [u8]) -> Scheduler<K>
+    fails BadSave {
+  contents = envelope.unwrap(saved) else fail :damaged
+  version = contents.first() else fail :invalid
+  if version != save_version { fail :unknown_version(version) }
+
+  // The reader refuses a time, a tolerance or a period that's outside its type.
+  save = bytes.try_decode<Save<K>>(contents[1..]) else fail :invalid
+  timetable = Timetable.of(save.lead, save.timers)
+  has_repeated_key = timetable.size() < save.timers.size
+  if has_repeated_key or not save.totals.are_possible() { fail :invalid }
+  Scheduler { timetable, lead: save.lead, totals: save.totals }
+}
+
+// Filling half of a counter would take over a century, at a firing each nanosecond. One that was
+// restored nearly full would make `wake` panic.
+fn Totals.are_possible(self) -> Bool {
+  0 <= @wakeups < 1 << 62 and 0 <= @saved < 1 << 126 and 0 <= @free_rides < 1 << 126
 }
 
 pub spec fn Scheduler.get_waking(self, key: K) -> Schedule? { @timetable.get_waking(key) }

@@ -15,6 +15,7 @@ type Step =
   | wake_at(Tick)
   | wake_when_told
   | change_clock(Tick, Tick)
+  | save_and_restore
 
 // A timer with a period of 0 fires once.
 data Setting {
@@ -145,6 +146,7 @@ fn compare_with_model(lead: Span, steps: [Step]) {
         timers.change_clock(moment(from), moment(to))
         for edit timer in model.timers { timer.jumps += to - from }
       }
+      :save_and_restore => timers = Scheduler<Int>.restore(timers.save())
     }
 
     expect timers.next_wakeup() == model.alarm(lead)
@@ -184,7 +186,7 @@ test "it breaks ties as the model does" {
 }
 
 // A change of the clock can make a tie between timers that had none, whichever was due first.
-test "it breaks ties as the model does after a change of the clock" {
+test "it breaks ties as the model does after changes of the clock and restores" {
   var steps = List<Step>()
   for name in [2, 0, 1] {
     (first_due, is_pinned) = each((0, false), (1, true), (2, false))
@@ -192,7 +194,10 @@ test "it breaks ties as the model does after a change of the clock" {
     steps.push(:set(name, setting))
   }
 
-  for to in [each(0, 2), each(0, 2)] { steps += [:change_clock(1, to), :wake_when_told] }
+  for to in [each(0, 2), each(0, 2)] {
+    steps += [:change_clock(1, to), :wake_when_told, :save_and_restore]
+  }
+
   compare_with_model(each(0, 2), steps)
 }
 
