@@ -1,6 +1,7 @@
 // Saving and restoring, as a caller sees it.
 
 import bytes { Anywhere, Bytes }
+import codec
 import wakeups { Alarm, Firing, Schedule, Scheduler, Totals }
 
 const start = Moment.epoch()
@@ -23,6 +24,22 @@ test "a save holds the lead, the totals and every timer" {
   expect timers.list().map(timer => (timer.key, timer.schedule.due - start))
     == [("poll", 20m), ("logs", 35m)]
   expect timers.next_wakeup() == Alarm { at: start + 20m + 59.9s, forced_by: "poll" }
+}
+
+// Devices keep their saves through an update, so these bytes have to go on being read.
+const version_1 = """
+  72f54b1081000000000000000183ae5cdc9767eea302ea6579a0864a2bac633391facfcdde04fb001b00879303001b00
+  8793031b0046c3231b008c864744706f6c6c864a2bac633391facfcdde04fb000001001b00d2496b1b00752b7d446c6f
+  6773864a2bac633391facfcdde04fb01000000e03bffa393d645616c61726d83fa3a777d6cd60101011aa08601
+  """
+
+test "a save of version 1 still opens" {
+  saved = codec.from_hex(version_1.lines().join("")) else panic("it's hex")
+  var expected = station()
+  expected.set("alarm", Schedule { due: start - 1h, is_pinned: true })
+  timers = Scheduler<Text>.restore(saved)
+  expect timers.lead == expected.lead and timers.totals == expected.totals
+  expect timers.list() == expected.list()
 }
 
 test "a scheduler with no timers comes back with its lead" {

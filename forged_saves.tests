@@ -1,0 +1,100 @@
+// Saves that no scheduler wrote. Their checksums are right, so it's the contents that are judged.
+
+import bytes { Bytes }
+import ./envelope
+import ./wakeups { Schedule, Scheduler }
+
+// These are written as a save's own records are, but can hold any numbers.
+data RawSave { lead: Int = 0, totals: RawTotals = RawTotals {}, timers: List<RawTimer> = [] }
+data RawTotals { wakeups: Int = 0, saved: i128 = 0, free_rides: i128 = 0 }
+data RawTimer { key: Int, schedule: RawSchedule = RawSchedule {} }
+
+data RawSchedule {
+  due: Int = 0,
+  early: Int = 0,
+  late: Int = 0,
+  period: Int? = none,
+  is_deferrable: Bool = false,
+  is_pinned: Bool = false,
+}
+
+RawSave is Bytes
+
+fn RawSave.restore(self, version: u8 = 1) -> Scheduler<Int> {
+  Scheduler<Int>.restore(envelope.wrap([version] + bytes.encode(self)))
+}
+
+fn with_one_timer(schedule: RawSchedule) -> RawSave {
+  RawSave { timers: [RawTimer { key: 7, schedule }] }
+}
+
+test "a forged save with possible values is accepted" {
+  expect with_one_timer(RawSchedule { period: 1 }).restore().get(7)
+    == Schedule { due: Moment.epoch(), period: 1us }
+}
+
+test "an unknown version is refused, and so is a missing one" {
+  expect RawSave {}.restore(version: 0) fails :unknown_version(0)
+  expect RawSave {}.restore(version: 2) fails :unknown_version(2)
+  expect Scheduler<Int>.restore(envelope.wrap([])) fails :invalid
+}
+
+test "an impossible schedule is refused" {
+  schedule = each(
+    RawSchedule { early: -1 },
+    RawSchedule { late: -1 },
+    RawSchedule { late: (1 << 60) + 1 },
+    RawSchedule { period: 0 },
+    RawSchedule { period: -1 },
+    RawSchedule { due: (1 << 59) + 1 },
+    RawSchedule { due: -(1 << 59) - 1 },
+  )
+
+  expect with_one_timer(schedule).restore() fails :invalid
+}
+
+test "a negative lead is refused" { expect RawSave { lead: -1 }.restore() fails :invalid }
+
+test "a repeated key is refused" {
+  again = RawTimer { key: 1, schedule: RawSchedule { is_deferrable: each(false, true) } }
+  timers: List<RawTimer> = [RawTimer { key: 1 }, RawTimer { key: 2 }, again]
+  expect RawSave { timers }.restore() fails :invalid
+}
+
+test "a total is refused if it's negative, or more than any device could count" {
+  totals = each(
+    RawTotals { wakeups: -1 },
+    RawTotals { saved: -1 },
+    RawTotals { free_rides: -1 },
+    RawTotals { wakeups: 1 << 62 },
+    RawTotals { saved: 1 << 126 },
+    RawTotals { free_rides: 1 << 126 },
+  )
+
+  expect RawSave { totals }.restore() fails :invalid
+}
+
+fn expect_to_work(take timers: Scheduler<Int>) {
+  keys = timers.list().map(timer => timer.key)
+  expect timers.wake(Moment.epoch() + 1us * (1 << 59)).fired.map(firing => firing.key) == keys
+  expect timers.list().is_empty() and timers.next_wakeup() is none
+}
+
+test "any numbers are either refused, or give a scheduler that works" (save: RawSave) {
+  expect_to_work(save.restore() catch :invalid { return })
+}
+
+test "contents with any byte changed are either refused, or give a scheduler that works" {
+  var timers = Scheduler<Int>.new(lead: 1s)
+  timers.set(1, Schedule { due: Moment.epoch() + 1h, early: 1m, late: 1m, period: 1h })
+  timers.set(2, Schedule { due: Moment.epoch(), is_deferrable: true, is_pinned: true })
+  saved = timers.save()
+  contents = envelope.unwrap(saved) else panic("it was just saved")
+  for at in 1..contents.size {
+    for byte in 0..256 {
+      var changed = copy contents
+      changed[at] = u8(byte)
+      expect_to_work(Scheduler<Int>.restore(envelope.wrap(changed)) catch :invalid { continue })
+    }
+  }
+}
