@@ -6,9 +6,10 @@ import wakeups { Schedule, Scheduler, Tolerance }
 const timer_count = 1_000_000
 
 data WrongCount { group_size: Int, fired: Int, wakeups: Int }
+data WrongList {}
 
 // Sets the timers in a random order. The windows in a group overlap, and no others do.
-fn run_in_groups(group_size: Int, lead: Tolerance) {
+fn set_in_groups(group_size: Int, lead: Tolerance) -> Scheduler<Int> {
   var keys = List.filled_by(timer_count, key => key), rng = random.new(1)
   rng.shuffle(edit keys)
 
@@ -18,7 +19,11 @@ fn run_in_groups(group_size: Int, lead: Tolerance) {
     timers.set(key, Schedule { due, early: 5s, late: 5s })
   }
 
-  var fired = 0
+  timers
+}
+
+fn run_in_groups(group_size: Int, lead: Tolerance) {
+  var timers = set_in_groups(group_size, lead), fired = 0
   while timers.next_wakeup() is some(alarm) {
     fired += timers.wake(alarm.at).fired.count(firing => firing.missed == 0)
   }
@@ -28,9 +33,21 @@ fn run_in_groups(group_size: Int, lead: Tolerance) {
   }
 }
 
+fn sleep_deeply() {
+  saved = set_in_groups(1, lead: 1s).save()
+  var timers = Scheduler<Int>.restore(saved)
+  timers.change_clock(from: Moment.epoch() + 1h, to: Moment.epoch())
+  if timers.list().map(timer => (timer.key, timer.schedule.due))
+      != List.filled_by(timer_count, key => (Int(key), Moment.epoch() + 1m * key - 1h)) {
+    fail WrongList {}
+  }
+}
+
 fn main() {
   for group_size in [1, timer_count] { run_in_groups(group_size, lead: 1s) }
 
   // This lead is longer than the windows, which are then indexed another way.
   run_in_groups(1, lead: 1m)
+
+  sleep_deeply()
 }
