@@ -83,8 +83,26 @@ pub fn Timetable.new(lead: Tolerance) -> Timetable<K> {
 
 // The first of the timers counts as having waited longest.
 pub fn Timetable.of(lead: Tolerance, timers: [Timer<K>]) -> Timetable<K> {
+  claim result.lead == lead
+  claim (result.size() == timers.size) == timers.all_distinct(timer => timer.key)
+  claim if timers.all_distinct(timer => timer.key) { result.has_exactly(timers) }
+
   var timetable = Timetable<K>.new(lead)
-  for timer in timers { timetable.put(timer.key, timer.schedule) }
+  for at, timer in timers {
+    invariant timetable.lead == lead
+    invariant timetable.size() <= at
+    invariant (timetable.size() == at) == timers[..at].all_distinct(each => each.key)
+    invariant every key: K {
+      (timetable.get(key) is not none) == timers[..at].any(each => each.key == key)
+    }
+
+    invariant if timers.all_distinct(each => each.key) {
+      every each in timers[..at] { timetable.get(each.key) == each.schedule }
+    }
+
+    timetable.put(timer.key, timer.schedule)
+  }
+
   timetable
 }
 
@@ -94,6 +112,8 @@ pub fn Timetable.get(self, key: K) -> Schedule? { @rows.get(key)?.schedule }
 
 // Returns every timer, starting with the one that has waited longest.
 pub fn Timetable.by_longest_wait(self) -> List<Timer<K>> {
+  claim @has_exactly(result)
+
   var entries = @rows.entry_list()
   entries.sort_by_int(entry => entry.value.serial)
   entries.map(entry => Timer { key: entry.key, schedule: entry.value.schedule })
@@ -101,6 +121,7 @@ pub fn Timetable.by_longest_wait(self) -> List<Timer<K>> {
 
 pub fn Timetable.put(edit self, key: K, schedule: Schedule) {
   claim @get(key) == schedule
+  claim @size() == (old self).size() + Int((old self).get(key) is none)
   claim every other: K { other == key or @get(other) == (old self).get(other) }
   claim every now: Moment {
     schedule.has_opened(0, now) or @count_opened(now) <= (old self).count_opened(now)
@@ -207,6 +228,13 @@ fn Row.closing(self) -> (Moment, Int) { (@schedule.closes(), @serial) }
 fn Row.window(self) -> (Moment, Moment, Int) { (@schedule.opens(), @schedule.closes(), @serial) }
 
 fn Row.is_short(self, lead: Tolerance) -> Bool { @schedule.closes() - lead < @schedule.opens() }
+
+// Each timer that's set is in the list once, and nothing else is.
+pub spec fn Timetable.has_exactly(self, timers: [Timer<K>]) -> Bool {
+  timers.all_distinct(timer => timer.key)
+    and (every timer in timers { @get(timer.key) == timer.schedule })
+    and every key: K { @get(key) is none or timers.any(timer => timer.key == key) }
+}
 
 pub spec fn Timetable.get_waking(self, key: K) -> Schedule? {
   if @get(key) is some(schedule) and not schedule.is_deferrable { schedule } else { none }

@@ -128,6 +128,11 @@ pub fn Scheduler.get(self, key: K) -> Schedule? { @timetable.get(key) }
 
 // Returns every timer that's set, in order of their due times, with ties as in a wakeup's report.
 pub fn Scheduler.list(self) -> List<Timer<K>> {
+  claim result.all_distinct(timer => timer.key)
+  claim every timer in result { @get(timer.key) == timer.schedule }
+  claim every key: K { @get(key) is none or result.any(timer => timer.key == key) }
+  claim every at in 1..result.size { result[at - 1].schedule.due <= result[at].schedule.due }
+
   var timers = @timetable.by_longest_wait()
   timers.sort_by(
     timer => (timer.schedule.due, timer.schedule.is_deferrable, timer.schedule.opens())
@@ -306,6 +311,31 @@ fn Firing.wakeups_saved<K: Key + Owned>(self, forced_by: K?) -> Int {
 // Reports that the clock was changed, or restarted. `from` and `to` are the old and the new clock's
 // readings of the same instant. Unpinned timers move by the difference, and nothing fires.
 pub fn Scheduler.change_clock(edit self, from: Moment, to: Moment) fails OutOfRange {
+  claim fails == any key: K {
+    (old self).get(key) is some(schedule)
+      and not schedule.is_pinned
+      and not (-(1 << 59) <= schedule.due.micros() + to.micros() - from.micros() <= 1 << 59)
+  }
+
+  claim if fails { identical(self, old self) }
+
+  // A pinned timer keeps its due time, and any other keeps the time that it has left.
+  claim if succeeds {
+    every key: K {
+      if (old self).get(key) is some(before) {
+        @get(key) is some(after)
+          and after == Schedule { ..before, due: after.due }
+          and if before.is_pinned {
+            after.due == before.due
+          } else {
+            after.due - to == before.due - from
+          }
+      } else {
+        @get(key) is none
+      }
+    }
+  }
+
   var timers = @timetable.by_longest_wait()
   for edit timer in timers {
     timer.schedule = timer.schedule.after_jump(to - from) else fail OutOfRange {}
@@ -336,7 +366,7 @@ pub fn Scheduler.restore<K: Key + Copy + Owned + Bytes<Anywhere>>(saved: [u8]) -
   // The reader refuses a time, a tolerance or a period that's outside its type.
   save = bytes.try_decode<Save<K>>(contents[1..]) else fail :invalid
   timetable = Timetable.of(save.lead, save.timers)
-  has_repeated_key = timetable.size() < save.timers.size
+  has_repeated_key = timetable.size() != save.timers.size
   if has_repeated_key or not save.totals.are_possible() { fail :invalid }
   Scheduler { timetable, lead: save.lead, totals: save.totals }
 }
