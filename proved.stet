@@ -1,6 +1,7 @@
 // Laws about whole runs. Each is a function that makes the real calls, and is only here for its
 // proof.
 
+import ./envelope
 import ./wakeups { Firing, Schedule, Scheduler, Tolerance }
 
 // Wakes whenever it's told to until no waking timer is left, and returns the number of wakeups. For
@@ -240,4 +241,55 @@ spec fn has_advanced(first: Schedule, periods: Int, current: Schedule?) -> Bool 
   first.has_occurrence(periods)
     and next.due.micros() == first.due_micros(periods)
     and next == Schedule { ..first, due: next.due }
+}
+
+// What a loss of power can do to a save.
+pub type Damage = cut_to(Size) | add(List<u8>) | change(Size, u8)
+
+// Saves, does the damage, and returns false if bytes that differ from the save were accepted.
+pub fn refuses_damage(timers: Scheduler<Int>, damage: Damage) -> Bool {
+  claim if succeeds { result }
+
+  saved = timers.save()
+  var found = copy saved
+  match damage {
+    :cut_to(size) => {
+      found.truncate(size)
+      proof {
+        if size < saved.size { envelope.another_size_shows(found, saved) }
+      }
+    }
+    :add(more) => {
+      found.extend(more)
+      proof {
+        if more.size > 0 { envelope.another_size_shows(saved, found) }
+      }
+    }
+    :change(at, byte) => if at < saved.size and saved[at] != byte {
+      found[at] = byte
+      proof envelope.changed_byte_shows(saved, at, byte)
+    }
+  }
+
+  _ = Scheduler<Int>.restore(found) catch _ { return true }
+  found == saved
+}
+
+// Saves and restores, and returns none if the save was refused.
+pub fn save_and_restore(timers: Scheduler<Int>) -> Scheduler<Int>? {
+  claim if succeeds {
+    (result is not none)
+      == (0 <= timers.totals.wakeups < 1 << 62
+        and 0 <= timers.totals.saved < 1 << 126
+        and 0 <= timers.totals.free_rides < 1 << 126)
+  }
+
+  claim if succeeds and result is some(restored) {
+    restored.lead == timers.lead
+      and restored.totals == timers.totals
+      and every key: Int { restored.get(key) == timers.get(key) }
+  }
+
+  saved = timers.save()
+  Scheduler<Int>.restore(saved) catch _ { return none }
 }

@@ -347,6 +347,8 @@ pub fn Scheduler.change_clock(edit self, from: Moment, to: Moment) fails OutOfRa
 // Returns bytes from which `restore` can make this scheduler again, in a later run. It only fails
 // if the keys' type contains itself, and a key is nested too deeply to be read back.
 pub fn Scheduler.save<K: Key + Copy + Owned + Bytes<Anywhere>>(self) -> List<u8> fails TooDeep {
+  claim if succeeds { envelope.is_intact(result) }
+
   var contents: List<u8> = [save_version]
   bytes.encode_deep_to(
     Save { lead: @lead, totals: @totals, timers: @timetable.by_longest_wait() },
@@ -359,16 +361,28 @@ pub fn Scheduler.save<K: Key + Copy + Owned + Bytes<Anywhere>>(self) -> List<u8>
 // the clock has restarted since, call `change_clock` next.
 pub fn Scheduler.restore<K: Key + Copy + Owned + Bytes<Anywhere>>(saved: [u8]) -> Scheduler<K>
     fails BadSave {
-  contents = envelope.unwrap(saved) else fail :damaged
-  version = contents.first() else fail :invalid
-  if version != save_version { fail :unknown_version(version) }
+  claim terminates
+  claim if not envelope.is_intact(saved) { fails :damaged }
+  claim if succeeds {
+    result.totals.wakeups >= 0 and result.totals.saved >= 0 and result.totals.free_rides >= 0
+  }
 
-  // The reader refuses a time, a tolerance or a period that's outside its type.
-  save = bytes.try_decode<Save<K>>(contents[1..]) else fail :invalid
+  save = read_save<K>(saved)
   timetable = Timetable.of(save.lead, save.timers)
   has_repeated_key = timetable.size() != save.timers.size
   if has_repeated_key or not save.totals.are_possible() { fail :invalid }
   Scheduler { timetable, lead: save.lead, totals: save.totals }
+}
+
+fn read_save<K: Owned + Bytes<Anywhere>>(saved: [u8]) -> Save<K> fails BadSave {
+  claim never panics
+
+  contents = envelope.unwrap(saved) else fail :damaged
+  version = contents.first() else fail :invalid
+  if version != save_version { fail :unknown_version(version) }
+
+  // This refuses a time, a tolerance or a period that's outside its type.
+  bytes.try_decode<Save<K>>(contents[1..]) else fail :invalid
 }
 
 // Filling half of a counter would take over a century, at a firing each nanosecond. One that was
