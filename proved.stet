@@ -290,6 +290,14 @@ pub fn save_and_restore(timers: Scheduler<Int>) -> Scheduler<Int>? {
       and every key: Int { restored.get(key) == timers.get(key) }
   }
 
+  claim if succeeds and result is some(restored) {
+    every key: Int {
+      every other: Int {
+        if timers.has_waited_longer(key, other) { restored.has_waited_longer(key, other) }
+      }
+    }
+  }
+
   saved = timers.save()
   Scheduler<Int>.restore(saved) catch _ { return none }
 }

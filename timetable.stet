@@ -86,10 +86,13 @@ pub fn Timetable.of(lead: Tolerance, timers: [Timer<K>]) -> Timetable<K> {
   claim result.lead == lead
   claim (result.size() == timers.size) == timers.all_distinct(timer => timer.key)
   claim if timers.all_distinct(timer => timer.key) { result.has_exactly(timers) }
+  claim if timers.all_distinct(timer => timer.key) {
+    every at, timer in timers { result.serial_of(timer.key) == at }
+  }
 
   var timetable = Timetable<K>.new(lead)
   for at, timer in timers {
-    invariant timetable.lead == lead
+    invariant timetable.lead == lead and timetable.next_serial == at
     invariant timetable.size() <= at
     invariant (timetable.size() == at) == timers[..at].all_distinct(each => each.key)
     invariant every key: K {
@@ -98,6 +101,10 @@ pub fn Timetable.of(lead: Tolerance, timers: [Timer<K>]) -> Timetable<K> {
 
     invariant if timers.all_distinct(each => each.key) {
       every each in timers[..at] { timetable.get(each.key) == each.schedule }
+    }
+
+    invariant if timers.all_distinct(each => each.key) {
+      every done in 0..at { timetable.serial_of(timers[done].key) == done }
     }
 
     timetable.put(timer.key, timer.schedule)
@@ -113,6 +120,11 @@ pub fn Timetable.get(self, key: K) -> Schedule? { @rows.get(key)?.schedule }
 // Returns every timer, starting with the one that has waited longest.
 pub fn Timetable.by_longest_wait(self) -> List<Timer<K>> {
   claim @has_exactly(result)
+  claim every later in 0..result.size {
+    every earlier in 0..later {
+      not @has_waited_longer(result[later].key, result[earlier].key)
+    }
+  }
 
   var entries = @rows.entry_list()
   entries.sort_by_int(entry => entry.value.serial)
@@ -121,6 +133,11 @@ pub fn Timetable.by_longest_wait(self) -> List<Timer<K>> {
 
 pub fn Timetable.put(edit self, key: K, schedule: Schedule) {
   claim @get(key) == schedule
+  claim @serial_of(key) == old @next_serial and @next_serial == old @next_serial + 1
+  claim every other: K {
+    other == key or @serial_of(other) == (old self).serial_of(other)
+  }
+
   claim @size() == (old self).size() + Int((old self).get(key) is none)
   claim every other: K { other == key or @get(other) == (old self).get(other) }
   claim every now: Moment {
@@ -228,6 +245,12 @@ fn Row.closing(self) -> (Moment, Int) { (@schedule.closes(), @serial) }
 fn Row.window(self) -> (Moment, Moment, Int) { (@schedule.opens(), @schedule.closes(), @serial) }
 
 fn Row.is_short(self, lead: Tolerance) -> Bool { @schedule.closes() - lead < @schedule.opens() }
+
+spec fn Timetable.serial_of(self, key: K) -> Int? { @rows.get(key)?.serial }
+
+pub spec fn Timetable.has_waited_longer(self, key: K, other: K) -> Bool {
+  @serial_of(key) is some(first) and @serial_of(other) is some(second) and first < second
+}
 
 // Each timer that's set is in the list once, and nothing else is.
 pub spec fn Timetable.has_exactly(self, timers: [Timer<K>]) -> Bool {

@@ -336,6 +336,12 @@ pub fn Scheduler.change_clock(edit self, from: Moment, to: Moment) fails OutOfRa
     }
   }
 
+  claim every key: K {
+    every other: K {
+      if (old self).has_waited_longer(key, other) { @has_waited_longer(key, other) }
+    }
+  }
+
   var timers = @timetable.by_longest_wait()
   for edit timer in timers {
     timer.schedule = timer.schedule.after_jump(to - from) else fail OutOfRange {}
@@ -392,6 +398,11 @@ fn Totals.are_possible(self) -> Bool {
 }
 
 pub spec fn Scheduler.get_waking(self, key: K) -> Schedule? { @timetable.get_waking(key) }
+
+// Both timers are set, and the first wins any tie that's decided by the longest wait.
+pub spec fn Scheduler.has_waited_longer(self, key: K, other: K) -> Bool {
+  @timetable.has_waited_longer(key, other)
+}
 
 pub spec fn Scheduler.count_waking(self) -> Int { @timetable.count_waking() }
 
