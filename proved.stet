@@ -103,24 +103,24 @@ pub fn count_savings(edit timers: Scheduler<Int>) -> i128 {
 
 // One thing that a caller does. A sleep ends at the given time, or when the alarm wakes the device
 // if that's sooner.
-pub type Step = set(Int, Schedule) | cancel(Int) | sleep_until(Moment)
+pub type Step = set(Int, Schedule) | cancel(Int) | sleep_until(Moment) | change_clock_to(Moment)
 
 // How a run ended.
 pub data Run {
   timers: Scheduler<Int>,
   now: Moment,
   // These timers were set with less than the delay left before their windows closed, and there's
-  // been no wakeup since.
+  // been no wakeup since. A pinned timer counts as set anew when the clock is changed forward.
   set_too_late: Set<Int>,
   // How many times any other waking timer fired after a window that was at least as long as the
   // delay.
   misses: Int,
 }
 
-// Sets and cancels timers in any order, on a device that never sleeps more than `delay` past an
-// alarm. If the lead covers that, no waking timer that was set in time, and whose window is at
-// least as long as the delay, fires late or is still waiting when its window closes. With no delay,
-// that's every waking timer that was set before its window closed.
+// Sets and cancels timers and changes the clock, in any order, on a device that never sleeps more
+// than `delay` past an alarm. If the lead covers that, no waking timer that was set in time, and
+// whose window is at least as long as the delay, fires late or is still waiting when its window
+// closes. With no delay, that's every waking timer that was set before its window closed.
 pub fn run_steps(lead: Tolerance, delay: Tolerance, start: Moment, steps: [Step]) -> Run {
   claim terminates
   claim if delay <= lead { result.misses == 0 }
@@ -138,19 +138,38 @@ pub fn run_steps(lead: Tolerance, delay: Tolerance, start: Moment, steps: [Step]
     match step {
       :set(key, schedule) => {
         timers.set(key, schedule)
-        if schedule.closes() < now + delay {
+        if is_too_late(schedule, now, delay) {
           set_too_late.add(key)
         } else {
           set_too_late.swap_remove(key)
         }
       }
       :cancel(key) => timers.cancel(key)
+      :change_clock_to(to) => {
+        // If the change is refused, the device keeps its old clock.
+        timers.change_clock(now, to) catch _ { continue }
+        if to > now {
+          overtaken = timers.list()
+            .filter(timer => timer.schedule.is_pinned and is_too_late(timer.schedule, to, delay))
+          set_too_late.extend(overtaken.map(timer => timer.key))
+        }
+
+        now = to
+      }
       :sleep_until(end) => {
         // An alarm that has already passed means "wake at once", which takes the delay too.
         now = if timers.next_wakeup() is some(alarm) {
           min(end, max(now, alarm.at) + delay)
         } else {
           end
+        }
+
+        prove if delay <= lead {
+          every key: Int {
+            if timers.get(key) is some(schedule) and wakes_with_room(schedule, delay) {
+              set_too_late.has(key) or not schedule.has_closed(0, now)
+            }
+          }
         }
 
         before = copy timers
@@ -161,12 +180,14 @@ pub fn run_steps(lead: Tolerance, delay: Tolerance, start: Moment, steps: [Step]
           }
         }
 
-        misses += fired.count(firing => {
+        new_misses = fired.count(firing => {
           firing.missed > 0
             and wakes_with_room(before.get(firing.key), delay)
             and not set_too_late.has(firing.key)
         })
 
+        prove if delay <= lead { new_misses == 0 }
+        misses += new_misses
         set_too_late.clear()
       }
     }
@@ -177,9 +198,12 @@ pub fn run_steps(lead: Tolerance, delay: Tolerance, start: Moment, steps: [Step]
 
 // It's a waking timer, and its window is at least as long as the delay.
 fn wakes_with_room(timer: Schedule?, delay: Tolerance) -> Bool {
-  timer is some(schedule)
-    and not schedule.is_deferrable
-    and schedule.closes() - schedule.opens() >= delay
+  timer is some(schedule) and not schedule.is_deferrable and schedule.early + schedule.late >= delay
+}
+
+// Less than the delay is left before the window closes.
+fn is_too_late(schedule: Schedule, now: Moment, delay: Tolerance) -> Bool {
+  schedule.due.micros() + schedule.late.micros() < now.micros() + delay.micros()
 }
 
 spec fn all_can_wait(
@@ -190,7 +214,7 @@ spec fn all_can_wait(
 ) -> Bool {
   every key: Int {
     if timers.get(key) is some(schedule) and wakes_with_room(schedule, delay) {
-      excused.has(key) or not schedule.has_closed(0, now + delay)
+      excused.has(key) or not is_too_late(schedule, now, delay)
     }
   }
 }
@@ -200,7 +224,7 @@ spec fn all_can_wait(
 pub fn wake_slowly(edit timers: Scheduler<Int>, delay: Tolerance) -> List<Firing<Int>> {
   claim if delay <= timers.lead {
     every firing in result {
-      firing.missed == 0 or not wakes_with_room((old timers).get(firing.key), delay)
+      firing.missed == 0 or not wakes_with_room_in_range((old timers).get(firing.key), delay)
     }
   }
 
@@ -211,6 +235,14 @@ pub fn wake_slowly(edit timers: Scheduler<Int>, delay: Tolerance) -> List<Firing
 
   alarm = timers.next_wakeup() else return []
   timers.wake(alarm.at + delay).fired
+}
+
+// As `wakes_with_room`, but leaves out any part of the window that's outside a Moment's range,
+// since no wakeup can be asked for there.
+spec fn wakes_with_room_in_range(timer: Schedule?, delay: Tolerance) -> Bool {
+  timer is some(schedule)
+    and not schedule.is_deferrable
+    and schedule.closes() - schedule.opens() >= delay
 }
 
 // Sets a timer, wakes at any times at all, and returns how many of its occurrences fired. Its next
@@ -241,6 +273,47 @@ spec fn has_advanced(first: Schedule, periods: Int, current: Schedule?) -> Bool 
   first.has_occurrence(periods)
     and next.due.micros() == first.due_micros(periods)
     and next == Schedule { ..first, due: next.due }
+}
+
+pub type Event = wake(Moment) | change_clock(Moment, Moment)
+
+// Makes the same run with any changes of the clock in it too, and also returns how far those moved
+// the clock in all, in microseconds. An unpinned timer has moved just that far, and a pinned one
+// not at all. So each occurrence is still counted once.
+pub fn count_through_changes(
+  edit timers: Scheduler<Text>,
+  key: Text,
+  schedule: Schedule,
+  events: [Event],
+) -> (Int, i128) {
+  claim if timers.get(key) is some(next) { has_moved(schedule, result.0, result.1, next) }
+  claim if schedule.period is none { result.0 == Int(timers.get(key) is none) }
+
+  timers.set(key, schedule)
+  var occurrences = 0, jumps: i128 = 0
+  for event in events {
+    invariant if timers.get(key) is some(next) { has_moved(schedule, occurrences, jumps, next) }
+    invariant if schedule.period is none { occurrences == Int(timers.get(key) is none) }
+
+    match event {
+      :wake(now) => {
+        if timers.wake(now).fired.first_where(firing => firing.key == key) is some(firing) {
+          occurrences += firing.occurrences
+        }
+      }
+      :change_clock(from, to) => {
+        timers.change_clock(from, to) catch _ { continue }
+        jumps += (to - from).micros()
+      }
+    }
+  }
+
+  (occurrences, jumps)
+}
+
+spec fn has_moved(first: Schedule, periods: Int, jumps: i128, next: Schedule) -> Bool {
+  next == Schedule { ..first, due: next.due }
+    and next.due.micros() == first.due_micros(periods) + if first.is_pinned { 0 } else { jumps }
 }
 
 // What a loss of power can do to a save.

@@ -43,3 +43,32 @@ test "three waking timers in two wakeups save one, and a deferrable timer adds n
   timers.set(3, Schedule { due: start, late: 1h, is_deferrable: true })
   expect count_savings(edit timers) == 1 and timers.totals.wakeups == 2
 }
+
+test "a jump forward only excuses the pinned timers that it passes" {
+  steps: List<Step> = [
+    :set(0, Schedule { due: start + 10m, late: 1m }),
+    :set(1, Schedule { due: start + 10m, late: 1m, is_pinned: true }),
+    :set(2, Schedule { due: start + 2h, late: 1m, is_pinned: true }),
+    :change_clock_to(start + 1h),
+  ]
+
+  expect run_steps(1s, 1s, start, steps).set_too_late.keys() == [1]
+  run = run_steps(1s, 1s, start, steps + List.filled(3, Step.sleep_until(start + 24h)))
+  expect run.now == start + 2h + 1m and run.timers.list().is_empty() and run.misses == 0
+}
+
+test "an hour that's lived twice has more occurrences of an unpinned timer, but not a pinned one" {
+  events: List<Event> = [:wake(start + 1h), :change_clock(start + 1h, start), :wake(start + 1h)]
+  for (is_pinned, occurrences) in [(false, 12), (true, 6)] {
+    var timers = Scheduler<Text>.new()
+    poll = Schedule { due: start + 10m, period: 10m, is_pinned }
+    expect count_through_changes(edit timers, "poll", poll, events).0 == occurrences
+  }
+}
+
+test "the laws about saves are about a save that succeeds" {
+  var timers = Scheduler<Int>.new()
+  timers.set(0, Schedule { due: start })
+  expect save_and_restore(timers)?.list() == timers.list()
+  expect refuses_damage(timers, each(Damage.cut_to(20), :add([0]), :change(12, 2)))
+}
