@@ -45,12 +45,5 @@ pub proof fn changed_byte_shows(envelope: [u8], at: Int, byte: u8) {
   require is_intact(envelope), 0 <= at < envelope.size, byte != envelope[at]
   claim not is_intact(envelope.with_item_at(at, byte))
 
-  changed = envelope.with_item_at(at, byte)
-  if at < 4 {
-    prove changed[4..] == envelope[4..]
-  } else {
-    prove changed[..4] == envelope[..4]
-    prove changed[4..] == envelope[4..].with_item_at(at - 4, byte)
-    crc.crc32_shows_change(0, envelope[4..], at - 4, byte)
-  }
+  if at >= 4 { crc.crc32_shows_change(0, envelope[4..], at - 4, byte) }
 }

@@ -326,18 +326,8 @@ pub fn refuses_damage(timers: Scheduler<Int>, damage: Damage) -> Bool {
   saved = timers.save()
   var found = copy saved
   match damage {
-    :cut_to(size) => {
-      found.truncate(size)
-      proof {
-        if size < saved.size { envelope.another_size_shows(found, saved) }
-      }
-    }
-    :add(more) => {
-      found.extend(more)
-      proof {
-        if more.size > 0 { envelope.another_size_shows(saved, found) }
-      }
-    }
+    :cut_to(size) => found.truncate(size)
+    :add(more) => found.extend(more)
     :change(at, byte) => if at < saved.size and saved[at] != byte {
       found[at] = byte
       proof envelope.changed_byte_shows(saved, at, byte)
