@@ -5,9 +5,8 @@ import ./envelope
 import ./wakeups { Schedule, Scheduler }
 
 // These are written as a save's own records are, but can hold any numbers.
-data RawSave { lead: Int = 0, totals: RawTotals = RawTotals {}, timers: List<RawTimer> = [] }
+data RawSave { lead: Int = 0, totals: RawTotals = RawTotals {}, schedules: List<RawSchedule> = [] }
 data RawTotals { wakeups: Int = 0, saved: i128 = 0, free_rides: i128 = 0 }
-data RawTimer { key: Int, schedule: RawSchedule = RawSchedule {} }
 
 data RawSchedule {
   due: Int = 0,
@@ -20,16 +19,12 @@ data RawSchedule {
 
 RawSave is Bytes
 
-fn RawSave.restore(self, version: u8 = 1) -> Scheduler<Int> {
-  Scheduler<Int>.restore(envelope.wrap([version] + bytes.encode(self)))
-}
-
-fn with_one_timer(schedule: RawSchedule) -> RawSave {
-  RawSave { timers: [RawTimer { key: 7, schedule }] }
+fn RawSave.restore(self, keys: [Int] = [], version: u8 = 1) -> Scheduler<Int> {
+  Scheduler<Int>.restore(envelope.wrap([version] + bytes.encode(self) + bytes.encode(copy keys)))
 }
 
 test "a forged save with possible values is accepted" {
-  expect with_one_timer(RawSchedule { period: 1 }).restore().get(7)
+  expect RawSave { schedules: [RawSchedule { period: 1 }] }.restore([7]).get(7)
     == Schedule { due: Moment.epoch(), period: 1us }
 }
 
@@ -50,15 +45,24 @@ test "an impossible schedule is refused" {
     RawSchedule { due: -(1 << 59) - 1 },
   )
 
-  expect with_one_timer(schedule).restore() fails :invalid
+  expect RawSave { schedules: [schedule] }.restore([7]) fails :invalid
+}
+
+test "bytes after the keys are refused" {
+  saved = Scheduler<Int>.new().save()
+  contents = envelope.unwrap(saved) else panic("it was just saved")
+  expect Scheduler<Int>.restore(envelope.wrap(contents + [0])) fails :invalid
 }
 
 test "a negative lead is refused" { expect RawSave { lead: -1 }.restore() fails :invalid }
 
-test "a repeated key is refused" {
-  again = RawTimer { key: 1, schedule: RawSchedule { is_deferrable: each(false, true) } }
-  timers: List<RawTimer> = [RawTimer { key: 1 }, RawTimer { key: 2 }, again]
-  expect RawSave { timers }.restore() fails :invalid
+test "a key is refused if it's repeated, missing or left over" {
+  last = RawSchedule { is_deferrable: each(false, true) }
+  save = RawSave { schedules: [RawSchedule {}, RawSchedule {}, last] }
+  expect save.restore([1, 2, 3]).list().size == 3
+  expect save.restore([1, 2, 1]) fails :invalid
+  expect save.restore([1, 2]) fails :invalid
+  expect save.restore([1, 2, 3, 4]) fails :invalid
 }
 
 test "a total is refused if it's negative, or more than any device could count" {
@@ -80,8 +84,13 @@ fn expect_to_work(take timers: Scheduler<Int>) {
   expect timers.list().is_empty() and timers.next_wakeup() is none
 }
 
-test "any numbers are either refused, or give a scheduler that works" (save: RawSave) {
-  expect_to_work(save.restore() catch :invalid { return })
+test "any numbers are either refused, or give a scheduler that works" (
+  lead: Int,
+  totals: RawTotals,
+  timers: List<(Int, RawSchedule)>,
+) {
+  save = RawSave { lead, totals, schedules: timers.map(timer => timer.1) }
+  expect_to_work(save.restore(timers.map(timer => timer.0)) catch :invalid { return })
 }
 
 test "contents with any byte changed are either refused, or give a scheduler that works" {

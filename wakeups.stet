@@ -70,13 +70,17 @@ OutOfRange is Shown {
   fn text(self) -> LogLine { "the change of the clock would move a timer out of range" }
 }
 
-// A save is an envelope that holds this byte, and then the bytes of a Save.
+// A save is an envelope that holds this byte, and then the bytes of a Save and of its Keys.
 const save_version: u8 = 1
 
 // The timer that has waited longest is first, which is all that it takes to decide ties.
-data Save<K: Owned> { lead: Tolerance, totals: Totals, timers: List<Timer<K>> }
+data Save is Bytes { lead: Tolerance, totals: Totals, schedules: List<Schedule> }
 
-Save<K: Owned + Bytes<For>> is Bytes
+// The key of each schedule. These aren't in the Save, since `stet add` can't prove the guards that
+// a record's bytes leave in a generic function. This line spares a caller's variant one of its own.
+type Keys<K: Owned> = distinct List<K>
+
+Keys<K: Owned + Bytes<For>> is Bytes
 
 // Why some bytes couldn't be restored.
 pub type BadSave =
@@ -355,11 +359,10 @@ pub fn Scheduler.change_clock(edit self, from: Moment, to: Moment) fails OutOfRa
 pub fn Scheduler.save<K: Key + Copy + Owned + Bytes<Anywhere>>(self) -> List<u8> fails TooDeep {
   claim if succeeds { envelope.is_intact(result) }
 
-  var contents: List<u8> = [save_version]
-  bytes.encode_deep_to(
-    Save { lead: @lead, totals: @totals, timers: @timetable.by_longest_wait() },
-    edit contents,
-  )
+  timers = @timetable.by_longest_wait()
+  save = Save { lead: @lead, totals: @totals, schedules: timers.map(timer => timer.schedule) }
+  var contents = [save_version] + save.write()
+  bytes.encode_deep_to(Keys<K>(timers.map(timer => timer.key)), edit contents)
   envelope.wrap(contents)
 }
 
@@ -367,28 +370,35 @@ pub fn Scheduler.save<K: Key + Copy + Owned + Bytes<Anywhere>>(self) -> List<u8>
 // the clock has restarted since, call `change_clock` next.
 pub fn Scheduler.restore<K: Key + Copy + Owned + Bytes<Anywhere>>(saved: [u8]) -> Scheduler<K>
     fails BadSave {
-  claim terminates
   claim if not envelope.is_intact(saved) { fails :damaged }
   claim if succeeds {
     result.totals.wakeups >= 0 and result.totals.saved >= 0 and result.totals.free_rides >= 0
   }
 
-  save = read_save<K>(saved)
-  timetable = Timetable.of(save.lead, save.timers)
-  has_repeated_key = timetable.size() != save.timers.size
-  if has_repeated_key or not save.totals.are_possible() { fail :invalid }
-  Scheduler { timetable, lead: save.lead, totals: save.totals }
-}
-
-fn read_save<K: Owned + Bytes<Anywhere>>(saved: [u8]) -> Save<K> fails BadSave {
-  claim never panics
-
   contents = envelope.unwrap(saved) else fail :damaged
   version = contents.first() else fail :invalid
   if version != save_version { fail :unknown_version(version) }
 
+  var offset = 1
+  save = Save.read(contents, edit offset) else fail :invalid
+  keys = bytes.try_decode_at<Keys<K>>(contents, edit offset)?.value else fail :invalid
+  if offset != contents.size or keys.size != save.schedules.size { fail :invalid }
+
+  timers = List.filled_by(keys.size, at => Timer { key: keys[at], schedule: save.schedules[at] })
+  timetable = Timetable.of(save.lead, timers)
+  has_repeated_key = timetable.size() != timers.size
+  if has_repeated_key { fail :invalid }
+  Scheduler { timetable, lead: save.lead, totals: save.totals }
+}
+
+fn Save.write(self) -> List<u8> { bytes.encode(self) }
+
+fn Save.read(contents: [u8], edit offset: Int) -> Save? {
+  claim never panics
+
   // This refuses a time, a tolerance or a period that's outside its type.
-  bytes.try_decode<Save<K>>(contents[1..]) else fail :invalid
+  save = try bytes.try_decode_at<Save>(contents, edit offset)
+  if save.totals.are_possible() { save } else { none }
 }
 
 // Filling half of a counter would take over a century, at a firing each nanosecond. One that was

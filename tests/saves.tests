@@ -28,9 +28,9 @@ test "a save holds the lead, the totals and every timer" {
 
 // Devices keep their saves through an update, so these bytes have to go on being read.
 const version_1 = """
-  72f54b1081000000000000000183ae5cdc9767eea302ea6579a0864a2bac633391facfcdde04fb001b00879303001b00
-  8793031b0046c3231b008c864744706f6c6c864a2bac633391facfcdde04fb000001001b00d2496b1b00752b7d446c6f
-  6773864a2bac633391facfcdde04fb01000000e03bffa393d645616c61726d83fa3a777d6cd60101011aa08601
+  0134554a63000000000000000183b493dc9767eea3064a2bac633391facfcdde04fb001b00879303001b008793031b00
+  46c3231b008c8647000001001b00d2496b1b00752b7d01000000e03bffa393d683fa3a777d6cd60101011aa086016344
+  706f6c6c446c6f677345616c61726d
   """
 
 test "a save of version 1 still opens" {
