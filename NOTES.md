@@ -56,3 +56,7 @@ None.
   means "wake at once", and the timer fires as missed if its window has closed by then.
 - A repeating timer ends when its next due time would be past the last Moment, about 18,000 years
   after 1970.
+- A change of the clock is refused only for a next due time. A repeating timer's later occurrences
+  that it moves past the last Moment don't happen, and a timer that has ended doesn't come back.
+- A save's totals are impossible from 2^62 wakeups, or 2^126 saved or free rides. No device could
+  count that far, and a counter that was restored nearly full would make a later wakeup panic.

@@ -49,6 +49,7 @@ demo/main.stet is a longer example, whose keys are the cases of a variant. Build
 | `early`, `late` | Its window runs from `due - early` to `due + late`, including both ends. Each is 0s by default. |
 | `period` | If you give one, there's another occurrence with the same tolerances at `due + period`, `due + period * 2` and so on. |
 | `is_deferrable` | The timer never wakes the device. It fires at the first wakeup once its window has opened, however late that is, and never if there isn't one. |
+| `is_pinned` | The timer keeps its due times when the clock is changed, like an alarm for 07:00. By default a timer measures time passing, and keeps the time that it has left. |
 
 A tolerance can't be negative, and a period has to be positive. Breaking that panics, so check a
 value from outside with `Tolerance.of` or `Period.of`.
@@ -61,13 +62,18 @@ value from outside with `Tolerance.of` or `Period.of`.
 | `set(key, schedule)` | Sets a timer, replacing any with the same key. |
 | `cancel(key)` | Removes a timer. |
 | `get(key)` | Returns a timer's schedule, from its next occurrence on. |
+| `list()` | Returns the `key` and that `schedule` of every timer, in order of due times, with ties as in a wakeup's report. |
 | `next_wakeup()` | Returns when to wake (`at`) and why (`forced_by`), or none if no timer can wake the device. Ask again after any change. |
 | `wake(now)` | Fires every timer whose window has opened, and returns `fired`, `forced_by` and `saved`. Call it too when the device is awake for some other reason. |
 | `totals` | The `wakeups`, `saved` and `free_rides` so far. |
+| `change_clock(from, to)` | Moves every unpinned timer by the difference between the old and the new clock's readings of the same instant. It fails with `OutOfRange`, and moves nothing, if a next due time would leave a Moment's range. |
+| `save()` | Returns bytes that hold the lead, the totals, every timer and the order that decides ties. |
+| `Scheduler<K>.restore(saved)` | Makes a scheduler from those bytes, or fails with a `BadSave`. |
 
 Each costs a few lookups in a sorted map for each timer that it touches. Setting and firing a
 million timers takes two or three seconds, and under 200 MB with Int keys, or about 250 MB with
-short Texts.
+short Texts. Listing or saving that many takes under a second. Restoring them or changing the clock
+takes about as long as setting them did, and a change needs over twice the memory while it runs.
 
 **Give a real device a lead** that covers how late it can wake. With none, a wakeup is at the last
 instant of a window, so any delay misses it. A waking timer's *last safe moment* is the lead before
@@ -85,8 +91,11 @@ missed.
 taken for one that happened anyway, so it's reported as a saving. It may also fire nothing, and ask
 for the same time again.
 
-**If you set the clock back, set your repeating timers again.** Otherwise they wait for it to catch
-up, however long that takes.
+**Report each change of the clock with `change_clock`,** before you set a timer or wake by the new
+one. Otherwise timers wait for a clock that went back to catch up, and a jump forward is taken for a
+long sleep. The change itself fires nothing. If it jumps past a pinned timer's windows, they fire at
+the next wakeup, as missed. If it goes back, a pinned timer waits for its next occurrence that
+hasn't fired.
 
 **A late timer still fires.** Each item of `fired` has the timer's `key`, the time it was `due`, how
 many `occurrences` it stands for, and how many of their windows were `missed`. So after a long
@@ -98,6 +107,70 @@ saves nothing. A forced wakeup is charged to one occurrence of the forcing timer
 its window, if there is one, and the others count in full. Deferrable timers would never have woken
 the device, so they count as `free_rides`.
 
+## Deep sleep
+
+This device saves its timers, loses its memory and its clock, and carries on:
+
+```stet
+import power/wakeups { Schedule, Scheduler }
+
+type Job = heartbeat | send_logs
+
+fn main() {
+  now = Moment.epoch() + 8h
+  var timers = Scheduler<Job>.new()
+  timers.set(:heartbeat, Schedule { due: now + 5m, early: 1m, period: 5m })
+  timers.set(:send_logs, Schedule { due: now + 2m, is_deferrable: true })
+  alarm = timers.next_wakeup() else return
+
+  // A real device writes both of these to its storage, and then powers down until `alarm.at`.
+  start_again(saved: timers.save(), old_time: alarm.at)
+}
+
+// The device has lost its memory, and its clock has restarted. The old one would read `old_time`.
+fn start_again(saved: [u8], old_time: Moment) {
+  now = Moment.epoch()
+  var timers = Scheduler<Job>.restore(saved) catch refusal {
+    Console.print("set the timers afresh, since {refusal}")
+    return
+  }
+
+  timers.change_clock(from: old_time, to: now)
+  for firing in timers.wake(now).fired { Console.print("{firing.key.name} fired") }
+  for timer in timers.list() {
+    Console.print("{timer.key.name} in {timer.schedule.due - now}")
+  }
+}
+```
+
+That prints:
+
+    send_logs fired
+    heartbeat fired
+    heartbeat in 300s
+
+**Restoring an older save fires again whatever has fired since.** So save after every wakeup whose
+work mustn't be repeated. A save's times are by the clock that it was made with, so store `old_time`
+in the same write.
+
+**`old_time` is what the old clock would read now.** If the device can start early or late, use the
+time that it fell asleep plus how long it really slept. Pinned timers go by the restarted clock
+until you learn the real time, and report that change too.
+
+**Restoring fires and moves nothing.** If the clock kept running, there's no change to report, and
+windows that passed meanwhile are treated as after any long sleep.
+
+| A `BadSave` of | Means that the bytes |
+|-|-|
+| `:damaged` | Are empty, or were cut short, added to or changed. Pass exactly what `save` returned, with no padding. The checksum catches accidents, and not forgery. |
+| `:unknown_version(n)` | Are in another version of the format. This one is 1. |
+| `:invalid` | Hold an impossible value, or keys that can't be read as a K. |
+
+To be saved, keys can be whole numbers, texts, cases of your own variant, or anything else that
+Stet's `bytes` can write. Other keys work for every other call. A case is saved by its name, so a
+later build can add or reorder cases, but not rename them. `save` only fails, with `TooDeep`, if
+your variant contains itself and a key is nested about 250 levels deep.
+
 ## What's proved
 
 The laws about runs, which take more than one call, are in proved.stet.
@@ -107,8 +180,9 @@ The laws about runs, which take more than one call, are in proved.stet.
 - A wakeup fires every occurrence whose window has opened, exactly once, and leaves the rest set.
   The timers come out in order of their due times.
 - Whenever you wake, a repeating timer that has had n occurrences is next due exactly n periods
-  after its first.
+  after its first. If it's unpinned, add the changes of the clock that were reported since.
 - Setting or canceling a timer leaves the others alone.
+- The list has each timer that's set, once, with its schedule, in order of their due times.
 
 **Waking**
 - A caller who wakes when told, or sooner, misses no waking timer's window. That holds over a whole
@@ -121,7 +195,9 @@ The laws about runs, which take more than one call, are in proved.stet.
   lead and was set by its last safe moment. That too holds over a whole run, whatever other timers
   are set or canceled. If the device is quicker than its lead, a window only has to be as long as
   the real delay, and to be set that long before it closes.
-- After a wakeup, the next one is at a later time, if only by a microsecond.
+- Both promises about missing no window hold through any reported changes of the clock, with a
+  pinned timer counting as set anew at a change forward.
+- Just after a wakeup, the next one is at a later time, if only by a microsecond.
 - For a fixed set of one-time timers, waking when told comes to an end with no waking timer left. No
   plan that wakes between each waking timer's opening and its last safe moment has fewer wakeups.
   With no lead, that's every plan that hits their windows. This isn't promised for repeating timers.
@@ -136,17 +212,37 @@ The laws about runs, which take more than one call, are in proved.stet.
 - For a fixed set of one-time timers and a caller who wakes when told, the savings add up to the
   number of waking timers, less the wakeups that were made.
 
+**Changes of the clock**
+- An unpinned timer keeps the time that it has left, and a pinned one keeps its due time. No timer
+  is lost or added, and the rest of each schedule, the lead and the totals stay as they were. A
+  timer that had waited longer than another still has.
+- A change is refused exactly when an unpinned timer's next due time would be out of range, and then
+  nothing changes.
+- Through any wakeups and changes, a one-time timer fires at most once, and a repeating one that's
+  still set has moved on by one period for each occurrence that fired.
+
+**Saving**
+- What `save` returns is accepted, unless a total is one that no device could reach (see NOTES.md).
+  The restored scheduler has the same lead, totals and timers, and a timer that had waited longer
+  than another still has.
+- A save that's cut short, added to, or changed in any one byte is refused.
+- Whatever the bytes, a scheduler that's restored has no negative total, and keeps the rules above.
+
 `wake` always ends, the lookups in the indexes always find their timer, and no time, tolerance or
 period makes the arithmetic on times overflow.
 
-The proofs are checked for particular key types: the one about drift for Text, and the rest at least
+The proofs are checked for particular key types: those about drift for Text, and the rest at least
 for Int. Optionals, tuples and lists as keys are only tested. The proofs stop at the times that you
 pass in, and say nothing about your clock or your alarm.
 
 **Only tested.** Ties are tested by examples, and against a slow model that has to give exactly the
 same answers (tests/model.tests). That covers which timer is named when both the last safe moments
-and the closings tie, and the order among equal due times, whose rules are in NOTES.md. Speed has no
-proof, and test/million.stet runs a million timers.
+and the closings tie, and the order among equal due times, whose rules are in NOTES.md. The model
+also checks that a restored scheduler goes on to give exactly the same answers. That no bytes make
+`restore` panic is proved of the package's own code, apart from its counter of timers, and is tested
+as a whole by forged_saves.tests, along with the refusal of unknown versions and impossible values.
+That `save` succeeds is only tested. Speed has no proof, and test/million.stet runs a million
+timers.
 
 **Checked at run time.** A negative tolerance, a period that isn't positive, or an overflow of one
 of the running counters is a panic.
