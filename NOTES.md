@@ -1,7 +1,15 @@
 # Notes
 
 ## Open questions about the spec
-None.
+**May a punctual scheduler spend extra wakeups on one-time timers?** The ticket "Wake when a timer is
+due" asks for a wakeup at the forcing timer's due time. SPEC.md promises the fewest wakeups for a
+fixed set of one-time timers, and the ticket doesn't lift that. They clash: if a is due at 10s and b
+at 15s, and each may be 10s late, waking at a's due time takes two wakeups where one would do. The
+spec's promise is kept, so that wakeup is at 15s. If the answer is yes, remove that wait.
+
+The wait is also made when a later wakeup could have taken b at no cost, as with a third timer at
+25s. Whether one could depends on every later timer, so finding out after each change would be too
+slow for a million of them.
 
 ## Rules that must always hold
 - No timer fires before its window opens.
@@ -10,15 +18,24 @@ None.
   the window closed, whatever else is set or canceled.
 - A deferrable timer never forces a wakeup.
 - A waking timer's last safe moment is the lead before its next window closes, or that window's
-  opening if that's later. The next wakeup is at the earliest of those, and names that timer. In a
-  tie, the window that closes first wins.
+  opening if that's later. The timer with the earliest of those forces the next wakeup. In a tie,
+  the window that closes first wins. An ordinary scheduler asks for the wakeup at that moment.
+- A punctual scheduler asks for it at that timer's due time, if that's sooner. But while no waking
+  timer repeats, it waits for every waking window that opens by that last safe moment.
+- A punctual scheduler never asks for a later wakeup than an ordinary one with the same timers and
+  lead would.
+- When a punctual scheduler has just one timer, a waking one, the wakeup is at its due time or its
+  last safe moment, whichever is sooner.
 - A device that's never later than its lead misses no waking window that's at least as long as the
   lead and was set by its last safe moment, whatever other timers are set or canceled.
 - For both rules about missing no window, a pinned timer counts as set anew when the clock is changed
   forward. An unpinned timer keeps them through any change.
+- With no change of the clock, a waking timer whose window reaches the last Moment can't be missed,
+  however late it's set.
 - Just after a wakeup, the next one is at a later time.
 - A fixed set of one-time waking timers is finished, and no plan that wakes between each one's
   opening and its last safe moment has fewer wakeups. With no lead, that's the spec's minimum.
+  This holds for a punctual scheduler too.
 - A repeating timer never drifts: its occurrences are whole periods after its first due time. For an
   unpinned timer, that's with the reported changes of the clock taken out.
 - `saved` counts the waking occurrences that fired in their windows, less one if any of them belongs
@@ -31,6 +48,8 @@ None.
   and saving change nothing.
 - A restored scheduler answers every later series of calls exactly as the saved one would have, ties
   and totals included. So an older save fires again whatever has fired since.
+- A save keeps whether the scheduler is punctual. Saves from before there was a choice still
+  restore, and aren't punctual.
 - No bytes make restoring panic, or give a scheduler that breaks these rules. A save is refused if
   it's empty, cut short, added to or changed in any one byte, or has an unknown version or an
   impossible value.
