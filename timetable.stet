@@ -22,10 +22,13 @@ pub type Timetable<K: Key + Copy + Owned> {
   short_windows: SortedMap<(Moment, Moment, Int), ()>,
   deferrable_openings: Index<K>,
   next_serial: Int = 0,
+  // How many of the waking timers repeat.
+  repeating_count: Int = 0,
 }
   claim every pub method { @lead == old @lead }
   claim @waking_openings.is_valid() and @deferrable_openings.is_valid()
   claim @long_windows.is_valid() and @short_windows.is_valid()
+  claim @repeating_count == @rows.values().count(row => row.wakes_repeatedly())
   // Each row is in the indexes for its kind.
   claim every key, row in @rows {
     row.serial < @next_serial
@@ -153,6 +156,7 @@ pub fn Timetable.put(edit self, key: K, schedule: Schedule) {
   row = Row { schedule, serial: @next_serial }
   @next_serial += 1
   @rows[key] = row
+  if row.wakes_repeatedly() { @repeating_count += 1 }
   if schedule.is_deferrable {
     _ = @deferrable_openings.put(row.opening(), key)
   } else {
@@ -177,6 +181,7 @@ pub fn Timetable.remove(edit self, key: K) -> Schedule? {
   claim @count_waking() == (old self).count_waking() - Int((old self).get_waking(key) is not none)
 
   row = try @rows.swap_remove(key)
+  if row.wakes_repeatedly() { @repeating_count -= 1 }
   if row.schedule.is_deferrable {
     _ = @deferrable_openings.remove(row.opening())
   } else {
@@ -220,6 +225,15 @@ pub fn Timetable.most_urgent(self) -> (K, Moment)? {
   (entry.value, entry.key.0 - @lead)
 }
 
+// No waking timer repeats.
+pub fn Timetable.are_one_time(self) -> Bool { @repeating_count == 0 }
+
+// Returns the latest opening of a waking timer that's no later than `limit`.
+pub fn Timetable.last_opening_by(self, limit: Moment) -> Moment? {
+  var openings = @waking_openings.iter().at_most((limit, @next_serial)).descending()
+  openings.next()?.key.0
+}
+
 // Returns a timer whose window has opened, if there is one.
 pub fn Timetable.find_opened(self, now: Moment) -> K? {
   claim if result is some(key) {
@@ -245,6 +259,10 @@ fn Row.closing(self) -> (Moment, Int) { (@schedule.closes(), @serial) }
 fn Row.window(self) -> (Moment, Moment, Int) { (@schedule.opens(), @schedule.closes(), @serial) }
 
 fn Row.is_short(self, lead: Tolerance) -> Bool { @schedule.closes() - lead < @schedule.opens() }
+
+fn Row.wakes_repeatedly(self) -> Bool {
+  not @schedule.is_deferrable and @schedule.period is not none
+}
 
 spec fn Timetable.serial_of(self, key: K) -> Int? { @rows.get(key)?.serial }
 

@@ -22,10 +22,11 @@ pub type Timer<K: Owned> = timetables.Timer<K>
 pub type Scheduler<K: Key + Copy + Owned> {
   timetable: Timetable<K>,
   pub readonly lead: Tolerance,
+  pub readonly is_punctual: Bool = false,
   pub readonly totals: Totals = Totals {},
 }
   claim @timetable.lead == @lead
-  claim every pub method { @lead == old @lead }
+  claim every pub method { @lead == old @lead and @is_punctual == old @is_punctual }
   claim every pub method except [wake] { @totals == old @totals }
 
 // When to wake, and the timer that can't wait any longer.
@@ -103,12 +104,15 @@ BadSave is Shown {
 // A real device wakes a little after it's told to, so give it a `lead` that covers the delay. Each
 // wakeup is asked for that long before a window closes, or as it opens if it's shorter than that.
 // Windows that barely meet may then take two wakeups.
-pub fn Scheduler.new(lead: Tolerance = 0s) -> Scheduler<K> {
-  claim result.lead == lead
+//
+// A punctual scheduler asks for each wakeup when the timer that forces it is due, if that's sooner.
+// While no waking timer repeats, it still waits for the others that could share the wakeup.
+pub fn Scheduler.new(lead: Tolerance = 0s, is_punctual: Bool = false) -> Scheduler<K> {
+  claim result.lead == lead and result.is_punctual == is_punctual
   claim result.totals == Totals { wakeups: 0, saved: 0, free_rides: 0 }
   claim every key: K { result.get(key) is none }
 
-  Scheduler { timetable: Timetable.new(lead), lead }
+  Scheduler { timetable: Timetable.new(lead), lead, is_punctual }
 }
 
 // Sets a timer, replacing any that has the same key. The next wakeup may now be sooner.
@@ -156,10 +160,12 @@ pub fn Scheduler.next_wakeup(self) -> Alarm<K>? {
     }
   }
 
-  // It's at the last safe moment of the waking timer that forces it, so that one's window is open.
+  // It's at the last safe moment of the waking timer that forces it, or no later if the scheduler
+  // is punctual, and that one's window is open.
   claim if result is some(alarm) {
     @get_waking(alarm.forced_by) is some(cause)
-      and cause.last_safe_moment(@lead) == alarm.at
+      and alarm.at <= cause.last_safe_moment(@lead)
+      and (@is_punctual or alarm.at == cause.last_safe_moment(@lead))
       and cause.has_opened(0, alarm.at)
   }
 
@@ -167,14 +173,27 @@ pub fn Scheduler.next_wakeup(self) -> Alarm<K>? {
   claim if result is some(alarm) and @get(alarm.forced_by) is some(cause) {
     every key: K {
       if @get_waking(key) is some(other) {
-        (alarm.at, cause.closes()) <= (other.last_safe_moment(@lead), other.closes())
+        (cause.last_safe_moment(@lead), cause.closes())
+          <= (other.last_safe_moment(@lead), other.closes())
       }
     }
   }
 
   // Waiting as long as is safe lets as many other windows open as can.
-  (forced_by, at) = try @timetable.most_urgent()
+  (forced_by, last_safe) = try @timetable.most_urgent()
+  at = if @is_punctual { @punctual_time(forced_by, last_safe) } else { last_safe }
   Alarm { at, forced_by }
+}
+
+fn Scheduler.punctual_time(self, forced_by: K, last_safe: Moment) -> Moment {
+  cause = @get(forced_by) else panic("an indexed timer is in the table")
+  on_time = min(cause.due, last_safe)
+  if not @timetable.are_one_time() { return on_time }
+
+  // One-time timers are promised the fewest wakeups, and one that's left behind could need another.
+  opening =
+    @timetable.last_opening_by(last_safe) else panic("a timer opens by its last safe moment")
+  max(on_time, opening)
 }
 
 // Fires every timer whose window has opened. Call it when `next_wakeup` says to, and whenever else

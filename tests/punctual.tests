@@ -1,0 +1,130 @@
+// Schedulers that wake when a timer is due.
+
+import wakeups { Alarm, Firing, Schedule, Scheduler, Totals, Wakeup }
+
+const start = Moment.epoch()
+const poll = Schedule { due: start + 10m, early: 2m, late: 2m, period: 10m }
+
+fn polling(is_punctual: Bool) -> Scheduler<Text> {
+  var timers = Scheduler<Text>.new(lead: 100ms, is_punctual)
+  timers.set("poll", poll)
+  timers
+}
+
+// Wakes when told, and returns when that was, the timer that forced it, and those that fired.
+fn wake_when_told(edit timers: Scheduler<Text>) -> (Duration, Text, List<Text>) {
+  alarm = timers.next_wakeup() else panic("a waking timer is set")
+  wakeup = timers.wake(alarm.at)
+  expect wakeup.forced_by == alarm.forced_by
+  (alarm.at - start, alarm.forced_by, wakeup.fired.map(firing => firing.key))
+}
+
+test "a scheduler is only punctual if it's asked to be" {
+  expect not Scheduler<Text>.new().is_punctual
+  expect Scheduler<Text>.new(is_punctual: true).is_punctual
+}
+
+test "a poll runs when it's due, and otherwise almost two minutes late" {
+  (is_punctual, lateness) = each((true, 0s), (false, 1m + 59.9s))
+  var timers = polling(is_punctual)
+  for due in [start + 10m, start + 20m, start + 30m] {
+    expect timers.next_wakeup() == Alarm { at: due + lateness, forced_by: "poll" }
+    fired: List<Firing<Text>> = [Firing { key: "poll", due, occurrences: 1, missed: 0 }]
+    expect timers.wake(due + lateness) == Wakeup { forced_by: "poll", fired, saved: 0 }
+  }
+}
+
+test "the lead is taken off a window's closing, and never off its due time" {
+  (early, late, at) = each((1m, 0s, 4m + 59.9s), (1m, 40ms, 4m + 59.94s), (0s, 0s, 5m))
+  var timers = Scheduler<Text>.new(lead: 100ms, is_punctual: true)
+  timers.set("heartbeat", Schedule { due: start + 5m, early, late })
+  expect timers.next_wakeup() == Alarm { at: start + at, forced_by: "heartbeat" }
+}
+
+test "the wakeup is at the due time of the timer that can't wait, and not at the first one" {
+  var timers = Scheduler<Text>.new(is_punctual: true)
+  timers.set("upload", Schedule { due: start + 10s, late: 60s })
+  timers.set("poll", Schedule { due: start + 20s, early: 5s, late: 5s })
+  expect wake_when_told(edit timers) == (20s, "poll", ["upload", "poll"])
+  expect timers.next_wakeup() is none and timers.totals == Totals { wakeups: 1, saved: 1 }
+}
+
+test "a deferrable timer rides on a punctual wakeup" {
+  var timers = Scheduler<Text>.new(is_punctual: true)
+  timers.set("a", Schedule { due: start + 10s, late: 5s })
+  timers.set("b", Schedule { due: start + 60s, early: 5s, late: 5s })
+  timers.set("logs", Schedule { due: start + 5s, late: 1m, is_deferrable: true })
+  expect wake_when_told(edit timers) == (10s, "a", ["logs", "a"])
+  expect wake_when_told(edit timers) == (60s, "b", ["b"])
+  expect timers.totals == Totals { wakeups: 2, saved: 0, free_rides: 1 }
+}
+
+test "waking before the due time isn't forced, and waking after it is" {
+  var timers = polling(is_punctual: true)
+  early = timers.wake(start + 9m)
+  expect early.forced_by is none and early.saved == 1
+  expect early.fired == [Firing { key: "poll", due: start + 10m, occurrences: 1, missed: 0 }]
+  expect timers.next_wakeup()?.at == start + 20m
+
+  late = timers.wake(start + 21m)
+  expect late.forced_by == "poll" and late.saved == 0
+  expect late.fired == [Firing { key: "poll", due: start + 20m, occurrences: 1, missed: 0 }]
+  expect timers.next_wakeup()?.at == start + 30m
+  expect timers.totals == Totals { wakeups: 1, saved: 1 }
+}
+
+// Waking when the first is due would take two wakeups, and waiting for the second takes one.
+fn overlapping() -> Scheduler<Text> {
+  var timers = Scheduler<Text>.new(is_punctual: true)
+  timers.set("a", Schedule { due: start + 10s, late: 10s })
+  timers.set("b", Schedule { due: start + 15s, late: 10s })
+  timers
+}
+
+test "one-time timers still take the fewest wakeups" {
+  var timers = overlapping()
+  expect wake_when_told(edit timers) == (15s, "a", ["a", "b"])
+  expect timers.next_wakeup() is none
+}
+
+test "a wakeup doesn't wait for a window that opens after the last safe moment" {
+  (opens, at) = each((19s, 19s), (19s + 1us, 10s))
+  var timers = Scheduler<Text>.new(lead: 1s, is_punctual: true)
+  timers.set("a", Schedule { due: start + 10s, late: 10s })
+  timers.set("b", Schedule { due: start + 1m, early: 1m - opens })
+  expect timers.next_wakeup() == Alarm { at: start + at, forced_by: "a" }
+}
+
+test "a deferrable timer doesn't move a punctual wakeup, even if it repeats" {
+  var timers = overlapping()
+  timers.set("logs", Schedule { due: start + 18s, period: 1m, is_deferrable: true })
+  expect timers.next_wakeup() == Alarm { at: start + 15s, forced_by: "a" }
+}
+
+test "a wakeup waits for no other timer while any waking timer repeats" {
+  var timers = overlapping()
+  timers.set("poll", poll)
+  expect timers.next_wakeup() == Alarm { at: start + 10s, forced_by: "a" }
+  if each(true, false) {
+    timers.cancel("poll")
+  } else {
+    timers.set("poll", Schedule { ..poll, period: none })
+  }
+
+  expect timers.next_wakeup() == Alarm { at: start + 15s, forced_by: "a" }
+}
+
+test "a poll is on time, even if an upload opens just after it's due" {
+  var timers = polling(is_punctual: true)
+  timers.set("upload", Schedule { due: start + 11m, late: 5m })
+  expect wake_when_told(edit timers) == (10m, "poll", ["poll"])
+  expect wake_when_told(edit timers) == (11m, "upload", ["upload"])
+}
+
+test "the widest window is woken for when it's due, at either end of time" {
+  longest = 1us * (1 << 60)
+  due = each(start - longest, start, start + longest)
+  var timers = Scheduler<Text>.new(is_punctual: true)
+  timers.set("a", Schedule { due, early: longest, late: longest })
+  expect wake_when_told(edit timers) == (due - start, "a", ["a"])
+}
