@@ -30,7 +30,7 @@ test "a forged save with possible values is accepted" {
 
 test "an unknown version is refused, and so is a missing one" {
   expect RawSave {}.restore(version: 0) fails :unknown_version(0)
-  expect RawSave {}.restore(version: 2) fails :unknown_version(2)
+  expect RawSave {}.restore(version: 3) fails :unknown_version(3)
   expect Scheduler<Int>.restore(envelope.wrap([])) fails :invalid
 }
 
@@ -89,8 +89,9 @@ test "any numbers are either refused, or give a scheduler that works" (
   totals: RawTotals,
   timers: List<(Int, RawSchedule)>,
 ) {
+  version: u8 = each(1, 2)
   save = RawSave { lead, totals, schedules: timers.map(timer => timer.1) }
-  expect_to_work(save.restore(timers.map(timer => timer.0)) catch :invalid { return })
+  expect_to_work(save.restore(timers.map(timer => timer.0), version) catch :invalid { return })
 }
 
 test "contents with any byte changed are either refused, or give a scheduler that works" {

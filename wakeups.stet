@@ -71,8 +71,11 @@ OutOfRange is Shown {
   fn text(self) -> LogLine { "the change of the clock would move a timer out of range" }
 }
 
-// A save is an envelope that holds this byte, and then the bytes of a Save and of its Keys.
-const save_version: u8 = 1
+// A save is an envelope that holds one of these versions, and then the bytes of a Save and of its
+// Keys. Only a punctual scheduler's has the second, so a build that doesn't know the choice refuses
+// that by its version, and can still read any other.
+const ordinary_version: u8 = 1
+const punctual_version: u8 = 2
 
 // The timer that has waited longest is first, which is all that it takes to decide ties.
 data Save is Bytes { lead: Tolerance, totals: Totals, schedules: List<Schedule> }
@@ -380,7 +383,8 @@ pub fn Scheduler.save<K: Key + Copy + Owned + Bytes<Anywhere>>(self) -> List<u8>
 
   timers = @timetable.by_longest_wait()
   save = Save { lead: @lead, totals: @totals, schedules: timers.map(timer => timer.schedule) }
-  var contents = [save_version] + save.write()
+  version = if @is_punctual { punctual_version } else { ordinary_version }
+  var contents = [version] + save.write()
   bytes.encode_deep_to(Keys<K>(timers.map(timer => timer.key)), edit contents)
   envelope.wrap(contents)
 }
@@ -396,7 +400,8 @@ pub fn Scheduler.restore<K: Key + Copy + Owned + Bytes<Anywhere>>(saved: [u8]) -
 
   contents = envelope.unwrap(saved) else fail :damaged
   version = contents.first() else fail :invalid
-  if version != save_version { fail :unknown_version(version) }
+  is_punctual = version == punctual_version
+  if version != ordinary_version and not is_punctual { fail :unknown_version(version) }
 
   var offset = 1
   save = Save.read(contents, edit offset) else fail :invalid
@@ -407,7 +412,7 @@ pub fn Scheduler.restore<K: Key + Copy + Owned + Bytes<Anywhere>>(saved: [u8]) -
   timetable = Timetable.of(save.lead, timers)
   has_repeated_key = timetable.size() != timers.size
   if has_repeated_key { fail :invalid }
-  Scheduler { timetable, lead: save.lead, totals: save.totals }
+  Scheduler { timetable, lead: save.lead, is_punctual, totals: save.totals }
 }
 
 fn Save.write(self) -> List<u8> { bytes.encode(self) }
