@@ -31,7 +31,7 @@ data Setting {
 data Pending { name: Int, setting: Setting, times_fired: Int = 0, jumps: Int = 0 }
 
 // The timer that has waited longest is first.
-data Model { timers: List<Pending> = [], totals: Totals = Totals {} }
+data Model { is_punctual: Bool, timers: List<Pending> = [], totals: Totals = Totals {} }
 
 fn moment(tick: Int) -> Moment { Moment.epoch() + 1us * tick }
 
@@ -63,7 +63,15 @@ fn Model.alarm(self, lead: Int) -> Alarm<Int>? {
   at = try waking.map(timer => timer.last_safe(lead)).min()
   tied = waking.filter(timer => timer.last_safe(lead) == at)
   cause = try tied.first_where(timer => tied.all(other => timer.closes() <= other.closes()))
-  Alarm { at: moment(at), forced_by: cause.name }
+  if not @is_punctual { return Alarm { at: moment(at), forced_by: cause.name } }
+
+  // One-time timers have to share every wakeup that they would have.
+  var time = min(cause.due(), at)
+  if waking.all(timer => timer.setting.period == 0) {
+    while waking.any(timer => time < timer.opens() <= at) { time += 1 }
+  }
+
+  Alarm { at: moment(time), forced_by: cause.name }
 }
 
 fn Model.wake(edit self, lead: Int, now: Int) -> Wakeup<Int> {
@@ -121,8 +129,8 @@ fn wake_both(edit timers: Scheduler<Int>, edit model: Model, lead: Int, now: Int
   wakeup
 }
 
-fn compare_with_model(lead: Span, steps: [Step]) {
-  var timers = Scheduler<Int>.new(lead: 1us * lead), model = Model {}
+fn compare_with_model(lead: Span, steps: [Step], is_punctual: Bool) {
+  var timers = Scheduler<Int>.new(lead: 1us * lead, is_punctual), model = Model { is_punctual }
   for step in steps {
     match step {
       :set(name, setting) => {
@@ -150,7 +158,7 @@ fn compare_with_model(lead: Span, steps: [Step]) {
     }
 
     expect timers.next_wakeup() == model.alarm(lead)
-    expect timers.totals == model.totals
+    expect timers.totals == model.totals and timers.is_punctual == is_punctual
     expect timers.list() == model.list()
     for name in 0..=4 {
       expect timers.get(name) == model.timers.first_where(timer => timer.name == name)?.schedule()
@@ -158,12 +166,15 @@ fn compare_with_model(lead: Span, steps: [Step]) {
   }
 }
 
-test "it agrees with the model" (lead: Span, steps: List<Step>) { compare_with_model(lead, steps) }
+test "it agrees with the model" (lead: Span, steps: List<Step>) {
+  compare_with_model(lead, steps, is_punctual: each(false, true))
+}
 
 // Random steps seldom make two repeating timers tie after they've fired, so this tries every pair
 // of small timers. The leads make none, some and most of their windows short.
 test "it breaks ties as the model does" {
   lead: Span = each(0, 1, 2)
+  is_punctual = each(false, true)
   var settings = List<Setting>()
   for first_due in 0..=2 {
     for (early, late) in [(0, 0), (0, 1), (1, 0), (1, 1)] {
@@ -180,7 +191,7 @@ test "it breaks ties as the model does" {
     for second in settings {
       // The keys are in the opposite order, so that they can't be what breaks a tie.
       sets: List<Step> = [:set(1, first), :set(0, second)]
-      compare_with_model(lead, sets + wakeups)
+      compare_with_model(lead, sets + wakeups, is_punctual)
     }
   }
 }
@@ -198,7 +209,7 @@ test "it breaks ties as the model does after changes of the clock and restores" 
     steps += [:change_clock(1, to), :wake_when_told, :save_and_restore]
   }
 
-  compare_with_model(each(0, 2), steps)
+  compare_with_model(each(0, 2), steps, is_punctual: each(false, true))
 }
 
 // Tries every set of times from 0 to 7, with a bit for each. A time suits a window if it's inside
@@ -221,7 +232,7 @@ test "a search of every plan finds no safe one with fewer wakeups" (
   lead: Span,
   windows: List<(Span, Span)>,
 ) {
-  var timers = Scheduler<Int>.new(lead: 1us * lead)
+  var timers = Scheduler<Int>.new(lead: 1us * lead, is_punctual: each(false, true))
   for name, (a, b) in windows {
     timers.set(name, Schedule {
       due: moment(a),
