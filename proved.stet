@@ -2,13 +2,13 @@
 // proof.
 
 import ./envelope
-import ./wakeups { Firing, Schedule, Scheduler, Tolerance }
+import ./wakeups { Alarm, Firing, Schedule, Scheduler, Tolerance }
 
 // Wakes whenever it's told to until no waking timer is left, and returns the number of wakeups. For
 // one-time timers, no rival plan has fewer if it wakes between each waking timer's opening and its
 // last safe moment. With no lead, that's any plan that hits every window.
 pub fn count_wakeups(edit timers: Scheduler<Int>, rival: [Moment]) -> Int {
-  spec is_fair_rival = are_one_time(old timers) and is_safe_for_every_timer(rival, old timers)
+  spec is_fair_rival = (old timers).are_one_time() and is_safe_for_every_timer(rival, old timers)
 
   claim terminates
   claim if is_fair_rival { result <= rival.size }
@@ -21,7 +21,7 @@ pub fn count_wakeups(edit timers: Scheduler<Int>, rival: [Moment]) -> Int {
   while timers.next_wakeup() is some(alarm) {
     decreases time_left(timers)
     invariant if is_fair_rival {
-      are_one_time(timers) and is_safe_for_every_timer(rival, timers)
+      timers.are_one_time() and is_safe_for_every_timer(rival, timers)
     }
 
     invariant if is_fair_rival {
@@ -32,7 +32,7 @@ pub fn count_wakeups(edit timers: Scheduler<Int>, rival: [Moment]) -> Int {
 
     invariant if is_fair_rival { wakeups <= rival.count(time => is_reached(time, reached)) }
 
-    spec reached = alarm.at
+    spec reached = timers.get(alarm.forced_by)?.last_safe_moment(timers.lead)
     _ = timers.wake(alarm.at)
     wakeups += 1
   }
@@ -43,12 +43,6 @@ pub fn count_wakeups(edit timers: Scheduler<Int>, rival: [Moment]) -> Int {
 // Each wakeup is later than the one before, and there's a last Moment.
 spec fn time_left(timers: Scheduler<Int>) -> Int {
   if timers.next_wakeup() is some(alarm) { (1 << 59) - alarm.at.micros() + 1 } else { 0 }
-}
-
-spec fn are_one_time(timers: Scheduler<Int>) -> Bool {
-  every key: Int {
-    if timers.get_waking(key) is some(schedule) { schedule.period is none }
-  }
 }
 
 spec fn is_safe_for_every_timer(times: [Moment], timers: Scheduler<Int>) -> Bool {
@@ -70,27 +64,27 @@ spec fn is_reached(time: Moment, reached: Moment?) -> Bool {
 // Makes the same run, and returns how many wakeups it reported as saved. For one-time timers those
 // savings are real: they're one wakeup for each waking timer, less the wakeups that were made.
 pub fn count_savings(edit timers: Scheduler<Int>) -> i128 {
-  claim if are_one_time(old timers) {
+  claim if (old timers).are_one_time() {
     result == (old timers).count_waking() - (timers.totals.wakeups - old timers.totals.wakeups)
   }
 
   var saved: i128 = 0
   while timers.next_wakeup() is some(alarm) {
-    invariant if are_one_time(old timers) { are_one_time(timers) }
-    invariant if are_one_time(old timers) {
+    invariant if (old timers).are_one_time() { timers.are_one_time() }
+    invariant if (old timers).are_one_time() {
       saved + timers.totals.wakeups + timers.count_waking()
         == old timers.totals.wakeups + (old timers).count_waking()
     }
 
     spec before = timers
     wakeup = timers.wake(alarm.at)
-    prove if are_one_time(before) {
+    prove if before.are_one_time() {
       every firing in wakeup.fired {
         before.waking_hits(firing) == Int(before.ends_waking(firing.key, alarm.at))
       }
     }
 
-    prove if are_one_time(before) {
+    prove if before.are_one_time() {
       wakeup.fired.sum(firing => before.waking_hits(firing))
         == wakeup.fired.count(firing => before.ends_waking(firing.key, alarm.at))
     }
@@ -99,6 +93,31 @@ pub fn count_savings(edit timers: Scheduler<Int>) -> i128 {
   }
 
   saved
+}
+
+// Returns the next wakeups of a punctual and an ordinary scheduler. With the same timers and lead,
+// both ask for one or neither does, and the punctual one's is no later.
+pub fn compare_alarms(punctual: Scheduler<Int>, ordinary: Scheduler<Int>) -> (Moment?, Moment?) {
+  claim if not ordinary.is_punctual
+      and punctual.lead == ordinary.lead
+      and (every key: Int { punctual.get(key) == ordinary.get(key) }) {
+    if result.1 is some(usual) { result.0 is some(at) and at <= usual } else { result.0 is none }
+  }
+
+  (punctual.next_wakeup()?.at, ordinary.next_wakeup()?.at)
+}
+
+// Returns the next wakeup. If a punctual scheduler has no other waking timer than this one, that's
+// at its due time or its last safe moment, whichever is sooner.
+pub fn lone_alarm(timers: Scheduler<Int>, key: Int) -> Alarm<Int>? {
+  claim if timers.is_punctual
+      and timers.get_waking(key) is some(schedule)
+      and (every other: Int { other == key or timers.get_waking(other) is none }) {
+    result
+      == Alarm { at: min(schedule.due, schedule.last_safe_moment(timers.lead)), forced_by: key }
+  }
+
+  timers.next_wakeup()
 }
 
 // One thing that a caller does. A sleep ends at the given time, or when the alarm wakes the device
@@ -121,14 +140,23 @@ pub data Run {
 // than `delay` past an alarm. If the lead covers that, no waking timer that was set in time, and
 // whose window is at least as long as the delay, fires late or is still waiting when its window
 // closes. With no delay, that's every waking timer that was set before its window closed.
-pub fn run_steps(lead: Tolerance, delay: Tolerance, start: Moment, steps: [Step]) -> Run {
+pub fn run_steps(
+  lead: Tolerance,
+  delay: Tolerance,
+  start: Moment,
+  steps: [Step],
+  is_punctual: Bool = false,
+) -> Run {
   claim terminates
   claim if delay <= lead { result.misses == 0 }
   claim if delay <= lead {
     all_can_wait(result.timers, result.now, delay, result.set_too_late)
   }
 
-  var timers = Scheduler<Int>.new(lead), now = start, set_too_late = Set<Int>(), misses = 0
+  var timers = Scheduler<Int>.new(lead, is_punctual)
+  var now = start
+  var set_too_late = Set<Int>()
+  var misses = 0
   for step in steps {
     invariant timers.lead == lead
     invariant if delay <= lead {
@@ -349,6 +377,7 @@ pub fn save_and_restore(timers: Scheduler<Int>) -> Scheduler<Int>? {
 
   claim if succeeds and result is some(restored) {
     restored.lead == timers.lead
+      and restored.is_punctual == timers.is_punctual
       and restored.totals == timers.totals
       and every key: Int { restored.get(key) == timers.get(key) }
   }

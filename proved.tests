@@ -20,6 +20,17 @@ test "a run only has misses if the device is slower than its lead" {
   expect run_steps(10s, 10s + 1us, start, steps).misses == 1
 }
 
+test "the laws about punctual schedulers are about a wakeup that moves" {
+  var punctual = Scheduler<Int>.new(is_punctual: true), ordinary = Scheduler<Int>.new()
+  poll = Schedule { due: start + 10m, early: 2m, late: 2m }
+  punctual.set(0, poll)
+  ordinary.set(0, poll)
+  expect compare_alarms(punctual, ordinary) == (start + 10m, start + 12m)
+  expect lone_alarm(punctual, 0)?.at == start + 10m
+  expect run_steps(0s, 0s, start, [:set(0, poll), :sleep_until(start + 1h)], is_punctual: true).now
+    == start + 10m
+}
+
 test "a timer that's set too late is excused until the next wakeup, which comes at once" {
   poll = Schedule { due: start + 10m, late: 1m, period: 10m }
   steps: List<Step> = [

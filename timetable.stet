@@ -226,12 +226,39 @@ pub fn Timetable.most_urgent(self) -> (K, Moment)? {
 }
 
 // No waking timer repeats.
-pub fn Timetable.are_one_time(self) -> Bool { @repeating_count == 0 }
+pub fn Timetable.are_one_time(self) -> Bool {
+  claim result == every key: K { @get_waking(key)?.period is none }
+
+  prove every key, row in @rows {
+    (@get_waking(key)?.period is not none) == row.wakes_repeatedly()
+  }
+
+  prove if @repeating_count != 0 {
+    any _, row in @rows { row.wakes_repeatedly() }
+  }
+
+  @repeating_count == 0
+}
 
 // Returns the latest opening of a waking timer that's no later than `limit`.
 pub fn Timetable.last_opening_by(self, limit: Moment) -> Moment? {
+  claim if result is some(opening) {
+    opening <= limit and any key: K { @get_waking(key)?.opens() == opening }
+  }
+
+  claim every key: K {
+    if @get_waking(key) is some(schedule) and schedule.opens() <= limit {
+      result is some(opening) and schedule.opens() <= opening
+    }
+  }
+
   var openings = @waking_openings.iter().at_most((limit, @next_serial)).descending()
-  openings.next()?.key.0
+  spec entries = openings.entries()
+  last = try openings.next()
+  prove identical(last, entries[entries.size - 1])
+  prove @get_waking(last.value)?.opens() == last.key.0
+  prove every entry in entries { entry.key.0 <= last.key.0 }
+  last.key.0
 }
 
 // Returns a timer whose window has opened, if there is one.

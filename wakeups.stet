@@ -182,6 +182,24 @@ pub fn Scheduler.next_wakeup(self) -> Alarm<K>? {
     }
   }
 
+  // A punctual wakeup is at that timer's due time, or its last safe moment if that's sooner. Only
+  // one-time timers put it off, and then just until the last that can share it has opened.
+  claim if @is_punctual and result is some(alarm) and @get(alarm.forced_by) is some(cause) {
+    alarm.at == min(cause.due, cause.last_safe_moment(@lead))
+      or (@are_one_time()
+        and alarm.at > cause.due
+        and any key: K { @get_waking(key)?.opens() == alarm.at })
+  }
+
+  // No one-time timer is left behind that waiting until the last safe moment would have fired.
+  claim if @are_one_time() and result is some(alarm) and @get(alarm.forced_by) is some(cause) {
+    every key: K {
+      if @get_waking(key) is some(other) and other.opens() <= cause.last_safe_moment(@lead) {
+        other.opens() <= alarm.at
+      }
+    }
+  }
+
   // Waiting as long as is safe lets as many other windows open as can.
   (forced_by, last_safe) = try @timetable.most_urgent()
   at = if @is_punctual { @punctual_time(forced_by, last_safe) } else { last_safe }
@@ -432,6 +450,12 @@ fn Totals.are_possible(self) -> Bool {
 }
 
 pub spec fn Scheduler.get_waking(self, key: K) -> Schedule? { @timetable.get_waking(key) }
+
+pub spec fn Scheduler.are_one_time(self) -> Bool {
+  every key: K {
+    if @get_waking(key) is some(schedule) { schedule.period is none }
+  }
+}
 
 // Both timers are set, and the first wins any tie that's decided by the longest wait.
 pub spec fn Scheduler.has_waited_longer(self, key: K, other: K) -> Bool {
