@@ -134,12 +134,20 @@ pub data Run {
   // How many times any other waking timer fired after a window that was at least as long as the
   // delay.
   misses: Int,
+  // These timers were set, however late, with windows that reach the last Moment, and the clock
+  // hasn't been changed since.
+  open_to_the_end: Set<Int>,
+  // How many times one of those fired as missed. Nothing excuses them.
+  misses_at_the_end: Int,
 }
 
 // Sets and cancels timers and changes the clock, in any order, on a device that never sleeps more
 // than `delay` past an alarm. If the lead covers that, no waking timer that was set in time, and
 // whose window is at least as long as the delay, fires late or is still waiting when its window
 // closes. With no delay, that's every waking timer that was set before its window closed.
+//
+// Whatever the delay, a timer whose window reaches the last Moment is never missed, however late
+// it's set, so long as the clock isn't changed.
 pub fn run_steps(
   lead: Tolerance,
   delay: Tolerance,
@@ -153,12 +161,16 @@ pub fn run_steps(
     all_can_wait(result.timers, result.now, delay, result.set_too_late)
   }
 
+  claim result.misses_at_the_end == 0 and never_close(result.timers, result.open_to_the_end)
+
   var timers = Scheduler<Int>.new(lead, is_punctual)
   var now = start
   var set_too_late = Set<Int>()
   var misses = 0
+  var open_to_the_end = Set<Int>(), misses_at_the_end = 0
   for step in steps {
     invariant timers.lead == lead
+    invariant misses_at_the_end == 0 and never_close(timers, open_to_the_end)
     invariant if delay <= lead {
       misses == 0 and all_can_wait(timers, now, delay, set_too_late)
     }
@@ -171,6 +183,12 @@ pub fn run_steps(
         } else {
           set_too_late.swap_remove(key)
         }
+
+        if schedule.due.micros() + schedule.late.micros() >= 1 << 59 {
+          open_to_the_end.add(key)
+        } else {
+          open_to_the_end.swap_remove(key)
+        }
       }
       :cancel(key) => timers.cancel(key)
       :change_clock_to(to) => {
@@ -182,6 +200,7 @@ pub fn run_steps(
           set_too_late.extend(overtaken.map(timer => timer.key))
         }
 
+        open_to_the_end.clear()
         now = to
       }
       :sleep_until(end) => {
@@ -217,11 +236,16 @@ pub fn run_steps(
         prove if delay <= lead { new_misses == 0 }
         misses += new_misses
         set_too_late.clear()
+
+        prove every firing in fired { firing.missed == 0 or not open_to_the_end.has(firing.key) }
+        misses_at_the_end += fired.count(
+          firing => firing.missed > 0 and open_to_the_end.has(firing.key)
+        )
       }
     }
   }
 
-  Run { timers, now, set_too_late, misses }
+  Run { timers, now, set_too_late, misses, open_to_the_end, misses_at_the_end }
 }
 
 // It's a waking timer, and its window is at least as long as the delay.
@@ -243,6 +267,15 @@ spec fn all_can_wait(
   every key: Int {
     if timers.get(key) is some(schedule) and wakes_with_room(schedule, delay) {
       excused.has(key) or not is_too_late(schedule, now, delay)
+    }
+  }
+}
+
+// Any of these timers that's still set has a window that's not closed even at the last Moment.
+spec fn never_close(timers: Scheduler<Int>, keys: Set<Int>) -> Bool {
+  every key: Int {
+    if keys.has(key) and timers.get(key) is some(schedule) {
+      schedule.due.micros() + schedule.late.micros() >= 1 << 59
     }
   }
 }

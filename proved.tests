@@ -48,6 +48,21 @@ test "a timer that's set too late is excused until the next wakeup, which comes 
   expect after.timers.get(2) is none and after.timers.get(0)?.due == start + 20m
 }
 
+test "a window that reaches the last Moment isn't missed, even if it's set too late for the delay" {
+  end = start + 1us * (1 << 59)
+  steps: List<Step> = [
+    :set(0, Schedule { due: end - 1m, late: each(1m, 1h) }),
+    :set(1, Schedule { due: end - 1m, late: 1m - 1us }),
+    :sleep_until(end),
+  ]
+
+  is_punctual = each(false, true)
+  expect run_steps(10s, 10s, end - 1s, steps[..2], is_punctual).set_too_late.has(1)
+  run = run_steps(10s, 10s, end - 1s, steps, is_punctual)
+  expect run.now == end and run.timers.list().is_empty()
+  expect run.open_to_the_end.keys() == [0] and run.misses_at_the_end == 0
+}
+
 test "three waking timers in two wakeups save one, and a deferrable timer adds nothing" {
   var timers = Scheduler<Int>.new()
   for key, due in [1m, 2m, 9m] { timers.set(key, Schedule { due: start + due, late: 1m }) }
