@@ -58,7 +58,7 @@ value from outside with `Tolerance.of` or `Period.of`.
 
 | Call | What it does |
 |-|-|
-| `Scheduler<K>.new(lead)` | Makes a scheduler whose timers have keys of type K. The lead is 0s by default. |
+| `Scheduler<K>.new(lead, is_punctual)` | Makes a scheduler whose timers have keys of type K. By default the lead is 0s, and it isn't punctual. You can read both back, as `lead` and `is_punctual`. |
 | `set(key, schedule)` | Sets a timer, replacing any with the same key. |
 | `cancel(key)` | Removes a timer. |
 | `get(key)` | Returns a timer's schedule, from its next occurrence on. |
@@ -67,7 +67,7 @@ value from outside with `Tolerance.of` or `Period.of`.
 | `wake(now)` | Fires every timer whose window has opened, and returns `fired`, `forced_by` and `saved`. Call it too when the device is awake for some other reason. |
 | `totals` | The `wakeups`, `saved` and `free_rides` so far. |
 | `change_clock(from, to)` | Moves every unpinned timer by the difference between the old and the new clock's readings of the same instant. It fails with `OutOfRange`, and moves nothing, if a next due time would leave a Moment's range. |
-| `save()` | Returns bytes that hold the lead, the totals, every timer and the order that decides ties. |
+| `save()` | Returns bytes that hold the lead, whether it's punctual, the totals, every timer and the order that decides ties. |
 | `Scheduler<K>.restore(saved)` | Makes a scheduler from those bytes, or fails with a `BadSave`. |
 
 Each costs a few lookups in a sorted map for each timer that it touches. Setting and firing a
@@ -77,9 +77,9 @@ takes about as long as setting them did, and a change needs over twice the memor
 
 **Give a real device a lead** that covers how late it can wake. With none, a wakeup is at the last
 instant of a window, so any delay misses it. A waking timer's *last safe moment* is the lead before
-its next window closes, or that window's opening if that's later. The next wakeup is at the earliest
-of those, and names that timer. The lead doesn't change which windows are open, or what counts as
-missed.
+its next window closes, or that window's opening if that's later. The timer with the earliest of
+those forces the next wakeup, which is at that moment unless the scheduler is punctual. The lead
+doesn't change which windows are open, or what counts as missed.
 
 - **A lead can cost wakeups,** since it's never given up to share one. Windows from 0s to 10s and
   from 10s to 20s take one wakeup with no lead, and two with a lead of 100ms, at 9.9s and 19.9s. It
@@ -106,6 +106,45 @@ come together if `early + late` is a whole period or more.
 saves nothing. A forced wakeup is charged to one occurrence of the forcing timer that fired inside
 its window, if there is one, and the others count in full. Deferrable timers would never have woken
 the device, so they count as `free_rides`.
+
+## Waking when a timer is due
+
+An ordinary scheduler waits as long as is safe, so a poll that may be 2 minutes late runs almost
+2 minutes late all day. Rather than give it less tolerance, make the scheduler punctual:
+
+```stet
+import power/wakeups { Schedule, Scheduler }
+
+fn main() {
+  start = Moment.epoch()
+  var timers = Scheduler<Text>.new(lead: 100ms, is_punctual: true)
+  timers.set("poll", Schedule { due: start + 10m, early: 2m, late: 2m, period: 10m })
+
+  while timers.next_wakeup() is some(alarm) and alarm.at <= start + 35m {
+    for firing in timers.wake(alarm.at).fired {
+      Console.print("{firing.key} at {alarm.at - start}")
+    }
+  }
+}
+```
+
+That prints:
+
+    poll at 600s
+    poll at 1200s
+    poll at 1800s
+
+Without `is_punctual`, each is 1m 59.9s later.
+
+The same timer forces the wakeup, but it's asked for at that timer's due time, or at its last safe
+moment if that's sooner. The lead is never taken off the due time itself. Other timers still fire as
+soon as a wakeup finds their windows open, which may be before or after they're due.
+
+- **One-time timers still take the fewest wakeups.** While no waking timer repeats, a wakeup waits
+  for the last waking window that opens by its last safe moment. If a is due at 10s and b at 15s,
+  and each may be 10s late, there's one wakeup, at 15s.
+- **While any waking timer repeats, being punctual can cost wakeups,** since nothing is waited for.
+  An upload that opens at 11m can't share the poll's wakeup at 10m.
 
 ## Deep sleep
 
@@ -163,7 +202,7 @@ windows that passed meanwhile are treated as after any long sleep.
 | A `BadSave` of | Means that the bytes |
 |-|-|
 | `:damaged` | Are empty, or were cut short, added to or changed. Pass exactly what `save` returned, with no padding. The checksum catches accidents, and not forgery. |
-| `:unknown_version(n)` | Are in another version of the format. This one is 1. |
+| `:unknown_version(n)` | Are in another version of the format. This package writes 2 for a punctual scheduler and 1 for any other, and reads both. |
 | `:invalid` | Hold an impossible value, or keys that can't be read as a K. |
 
 To be saved, keys can be whole numbers, texts, cases of your own variant, or anything else that
@@ -184,23 +223,33 @@ The laws about runs, which take more than one call, are in proved.stet.
 - Setting or canceling a timer leaves the others alone.
 - The list has each timer that's set, once, with its schedule, in order of their due times.
 
-**Waking**
+**Waking,** whether or not the scheduler is punctual
 - A caller who wakes when told, or sooner, misses no waking timer's window. That holds over a whole
   run in which timers are also set and canceled, in any order. A timer that's set after its window
   has closed is the only exception, and it makes no other timer late.
 - A deferrable timer never forces a wakeup.
-- The next wakeup is at the earliest last safe moment of any waking timer, and names a timer whose
-  moment that is. In a tie, it's one whose window closes first.
+- The next wakeup names a waking timer whose last safe moment is the earliest. In a tie, it's one
+  whose window closes first. An ordinary scheduler asks for it at that moment.
 - A device that's never later than its lead misses no waking window that's at least as long as the
   lead and was set by its last safe moment. That too holds over a whole run, whatever other timers
   are set or canceled. If the device is quicker than its lead, a window only has to be as long as
   the real delay, and to be set that long before it closes.
 - Both promises about missing no window hold through any reported changes of the clock, with a
   pinned timer counting as set anew at a change forward.
+- With no change of the clock, a timer whose window reaches the last Moment is never missed, however
+  late it's set and however slow the device is.
 - Just after a wakeup, the next one is at a later time, if only by a microsecond.
 - For a fixed set of one-time timers, waking when told comes to an end with no waking timer left. No
   plan that wakes between each waking timer's opening and its last safe moment has fewer wakeups.
   With no lead, that's every plan that hits their windows. This isn't promised for repeating timers.
+
+**Being punctual**
+- The wakeup is at the due time of the timer that forces it, or at its last safe moment if that's
+  sooner. The one exception is that while no waking timer repeats, it waits until the last waking
+  window that opens by that moment has opened, and no longer.
+- With just one waking timer, there's no exception.
+- The wakeup is never later than an ordinary scheduler's with the same timers and lead.
+- No call changes whether a scheduler is punctual.
 
 **Counting**
 - A wakeup's `saved` is exactly the number of waking occurrences that fired in their windows, less
@@ -223,8 +272,8 @@ The laws about runs, which take more than one call, are in proved.stet.
 
 **Saving**
 - What `save` returns is accepted, unless a total is one that no device could reach (see NOTES.md).
-  The restored scheduler has the same lead, totals and timers, and a timer that had waited longer
-  than another still has.
+  The restored scheduler has the same lead, totals and timers, and is punctual just if the saved one
+  was. A timer that had waited longer than another still has.
 - A save that's cut short, added to, or changed in any one byte is refused.
 - Whatever the bytes, a scheduler that's restored has no negative total, and keeps the rules above.
 
@@ -241,8 +290,8 @@ and the closings tie, and the order among equal due times, whose rules are in NO
 also checks that a restored scheduler goes on to give exactly the same answers. That no bytes make
 `restore` panic is proved of the package's own code, apart from its counter of timers, and is tested
 as a whole by forged_saves.tests, along with the refusal of unknown versions and impossible values.
-That `save` succeeds is only tested. Speed has no proof, and test/million.stet runs a million
-timers.
+That `save` succeeds is only tested, and so is reading the saves of earlier releases. Speed has no
+proof, and test/million.stet runs a million timers on both kinds of scheduler.
 
 **Checked at run time.** A negative tolerance, a period that isn't positive, or an overflow of one
 of the running counters is a panic.
