@@ -1,8 +1,8 @@
 # Notes
 
 ## Open questions about the spec
-**May a punctual scheduler spend extra wakeups on one-time timers?** The ticket "Wake when a timer is
-due" asks for a wakeup at the forcing timer's due time. SPEC.md promises the fewest wakeups for a
+**May a punctual scheduler spend extra wakeups on one-time timers?** The ticket "Wake when a timer
+is due" asks for a wakeup at the forcing timer's due time. SPEC.md promises the fewest wakeups for a
 fixed set of one-time timers, and the ticket doesn't lift that. They clash: if a is due at 10s and b
 at 15s, and each may be 10s late, waking at a's due time takes two wakeups where one would do. The
 spec's promise is kept, so that wakeup is at 15s. If the answer is yes, remove that wait.
