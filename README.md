@@ -212,14 +212,20 @@ your variant contains itself and a key is nested about 250 levels deep.
 
 ## What's proved
 
-The laws about runs, which take more than one call, are in proved.stet.
+These rules are proved for Int keys, except that the two marked "no drift" are proved for Text keys.
+With other keys, take them as only tested. That includes getting texts or your own variant's cases
+back from a save. The rules that span several calls are in proved.stet.
+
+The proofs stop at the times that you pass in, and say nothing about your clock or your alarm. Those
+about a whole run assume that you call `wake` whenever time has passed, before any other call. If
+your own work runs past the next wakeup, that counts as waking late.
 
 **Firing**
 - No timer fires before its window opens.
 - A wakeup fires every occurrence whose window has opened, exactly once, and leaves the rest set.
   The timers come out in order of their due times.
-- Whenever you wake, a repeating timer that has had n occurrences is next due exactly n periods
-  after its first. If it's unpinned, add the changes of the clock that were reported since.
+- No drift: whenever you wake, a repeating timer that has had n occurrences is next due exactly n
+  periods after its first.
 - Setting or canceling a timer leaves the others alone.
 - The list has each timer that's set, once, with its schedule, in order of their due times.
 
@@ -236,18 +242,19 @@ The laws about runs, which take more than one call, are in proved.stet.
   the real delay, and to be set that long before it closes.
 - Both promises about missing no window hold through any reported changes of the clock, with a
   pinned timer counting as set anew at a change forward.
-- With no change of the clock, a timer whose window reaches the last Moment is never missed, however
-  late it's set and however slow the device is.
+- With no change of the clock, a timer whose window reaches the last Moment (about 18,000 years
+  after 1970) is never missed, however late it's set and however slow the device is.
 - Just after a wakeup, the next one is at a later time, if only by a microsecond.
 - For a fixed set of one-time timers, waking when told comes to an end with no waking timer left. No
   plan that wakes between each waking timer's opening and its last safe moment has fewer wakeups.
-  With no lead, that's every plan that hits their windows. This isn't promised for repeating timers.
+  With no lead, that's every plan that hits their windows. If even one waking timer repeats, the
+  fewest wakeups aren't promised for any of the timers.
 
 **Being punctual**
 - The wakeup is at the due time of the timer that forces it, or at its last safe moment if that's
-  sooner. The one exception is that while no waking timer repeats, it waits until the last waking
-  window that opens by that moment has opened, and no longer.
-- With just one waking timer, there's no exception.
+  sooner. But while no waking timer repeats, it also waits for every waking window that opens by
+  that last safe moment, and no longer. That wait can make it as late as an ordinary scheduler's.
+- With just one waking timer, there's no such wait.
 - The wakeup is never later than an ordinary scheduler's with the same timers and lead.
 - No call changes whether a scheduler is punctual.
 
@@ -263,35 +270,33 @@ The laws about runs, which take more than one call, are in proved.stet.
 
 **Changes of the clock**
 - An unpinned timer keeps the time that it has left, and a pinned one keeps its due time. No timer
-  is lost or added, and the rest of each schedule, the lead and the totals stay as they were. A
-  timer that had waited longer than another still has.
+  is lost or added, and the rest of each schedule, the lead and the totals stay as they were. So
+  does the order of who has waited longest, which decides ties.
 - A change is refused exactly when an unpinned timer's next due time would be out of range, and then
   nothing changes.
-- Through any wakeups and changes, a one-time timer fires at most once, and a repeating one that's
-  still set has moved on by one period for each occurrence that fired.
+- No drift: through any wakeups and changes, a repeating timer that's still set has moved on by one
+  period for each occurrence that fired, plus the changes if it's unpinned. A one-time timer fires
+  at most once.
 
 **Saving**
 - What `save` returns is accepted, unless a total is one that no device could reach (see NOTES.md).
-  The restored scheduler has the same lead, totals and timers, and is punctual just if the saved one
-  was. A timer that had waited longer than another still has.
+  The restored scheduler has the same lead, totals, timers and order of who has waited longest, and
+  is punctual just if the saved one was.
 - A save that's cut short, added to, or changed in any one byte is refused.
 - Whatever the bytes, a scheduler that's restored has no negative total, and keeps the rules above.
 
 `wake` always ends, the lookups in the indexes always find their timer, and no time, tolerance or
 period makes the arithmetic on times overflow.
 
-The proofs are checked for particular key types: those about drift for Text, and the rest at least
-for Int. Optionals, tuples and lists as keys are only tested. The proofs stop at the times that you
-pass in, and say nothing about your clock or your alarm.
-
-**Only tested.** Ties are tested by examples, and against a slow model that has to give exactly the
-same answers (tests/model.tests). That covers which timer is named when both the last safe moments
-and the closings tie, and the order among equal due times, whose rules are in NOTES.md. The model
-also checks that a restored scheduler goes on to give exactly the same answers. That no bytes make
-`restore` panic is proved of the package's own code, apart from its counter of timers, and is tested
-as a whole by forged_saves.tests, along with the refusal of unknown versions and impossible values.
-That `save` succeeds is only tested, and so is reading the saves of earlier releases. Speed has no
-proof, and test/million.stet runs a million timers on both kinds of scheduler.
+**Only tested**
+- Which timer is named when both the last safe moments and the closings tie, and the order among
+  equal due times. NOTES.md has those rules, and tests/model.tests compares them with a slow model.
+- That a restored scheduler goes on to give exactly the same answers as the saved one.
+- That `save` succeeds, and that the saves of earlier releases can be read.
+- That `restore` refuses unknown versions and impossible values, and that no bytes make it panic
+  (forged_saves.tests). Not panicking is proved only of the package's own code, apart from its
+  counter of timers.
+- Speed: test/million.stet runs a million timers on both kinds of scheduler.
 
 **Checked at run time.** A negative tolerance, a period that isn't positive, or an overflow of one
 of the running counters is a panic.
