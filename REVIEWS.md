@@ -36,3 +36,55 @@ These follow from gaps that README.md or NOTES.md names, but could hurt a user. 
    Rarely, such a save is accepted with a wrong key, since a name is saved as a 16-bit hash:
    `stop_token` comes back as `erase_clock` if that case has taken its place. `stet check` refused a
    variant with both, and refused a renamed case once `stet accept` had recorded the type.
+
+## 2027-01-06, a second look
+
+**No bug found.**
+
+### What was tried
+All of it was from separate projects, by `stet add`, and aimed at what the review above left out.
+- 3,000 saves from a build of the package before punctual schedulers (b6a2702). Today's build writes
+  the same bytes, restores them all and then gives the same answers. The old build refuses version 2
+  as unknown. A caller that had run `stet accept` on the old package passes `stet release` and
+  `stet prove deps` on the new one, and `stet check` stops it from changing its key type.
+- 500,000 forged saves with Text keys and right checksums: huge counts, extreme numbers, spliced
+  parts and nesting 50,000 deep. None panicked or stalled. The 16,128 that were accepted had possible
+  schedules and distinct keys, and could be saved again and woken.
+- Saving 21 types of key, such as empty records, arrays, Decimals, Moments, UUIDs, trees and the ends
+  of the narrow integers. All came back. Item 6 has one more type, which didn't.
+- JavaScript and Wasm builds against the native one, over 200,000 random calls with times past 2^53
+  microseconds. The reports, totals and saves agreed.
+- 50 tasks sharing a scheduler on the real clock, with restores among their calls. Their 10,000
+  timers gave 10,000 firings, and none was early.
+- Long use: 30 million sets and cancels of new keys (6 s, with no growth in memory), 5 million random
+  changes among a million timers (18 s), five periods of a million repeating timers (8 s), keys that
+  differ only in their high bits, and a million timers cut down to four. README.md's figures for the
+  memory to set and fire a million hold.
+
+### For the owner to decide
+These follow from rules or gaps that README.md gives, but could hurt a user. There's no lead.
+
+1. **One wrong reading of the clock silences a pinned timer for years.** On 2027-01-06, set a pinned
+   daily alarm for 07:00. Report a change to 2037-01-06, wake at once, and report the change back.
+   That wakeup uses up 3,653 occurrences as missed, so the next is in 2037. Should README.md say to
+   set pinned timers afresh after a long step back?
+2. **A timer that's due "never" blocks every forward change of the clock.** Set a five-minute
+   heartbeat, and an unpinned timeout due at `now + Duration.from_ms(Int.max_value())`, which is the
+   last Moment. Even a change of 1us is refused, and `OutOfRange` doesn't name the timer. If the clock
+   has gone from 1970 to 2027 anyway, the next wakeup reports 5,997,311 missed heartbeats. Should
+   such a timer just stay at the last Moment?
+3. **README.md's deep sleep recipe doesn't fire a pinned alarm that the device woke for.** With item
+   1's alarm, the wakeup on the restarted clock fires nothing, and asks for the next in 57 years. The
+   alarm fires once the real time is reported. Should README.md say not to sleep again before that?
+4. **That recipe's `old_time: alarm.at` is wrong if the alarm has passed.** At 8h, with one timer
+   overdue since 1h and a timeout due at 8h 30m, it leaves the timeout 7h 30m to wait. README.md
+   warns only of a device that starts early or late. Should the example use `max(alarm.at, now)`?
+5. **On a punctual scheduler, `set` can make the next wakeup later, and `cancel` sooner.** With a
+   (due at 1m, 1h late) and a daily timer (due at 24h), it's at 1m. Setting b (due at 30m) moves it
+   to 30m, and canceling b moves it back. A caller who keeps the sooner alarm wakes at 1m and 30m,
+   shares nothing, and gets totals of 1 wakeup and 1 saved. README.md says to ask again after any
+   change, but the comment on `set` says only "sooner". Should it say "or later"?
+6. **Two more ways to lose a whole save,** beside item 3 of the review above. After a rollback, one
+   timer whose key is a newer case makes it `:invalid`. So do two keys that differ only in a field
+   that their `Bytes` line skips, though `save` succeeds. One such key alone comes back with that
+   field reset, so `cancel` with the original key misses it. Should README.md warn of these?
