@@ -155,29 +155,46 @@ import power/wakeups { Schedule, Scheduler }
 
 type Job = heartbeat | send_logs
 
-fn main() {
-  now = Moment.epoch() + 8h
-  var timers = Scheduler<Job>.new()
-  timers.set(:heartbeat, Schedule { due: now + 5m, early: 1m, period: 5m })
-  timers.set(:send_logs, Schedule { due: now + 2m, is_deferrable: true })
-  alarm = timers.next_wakeup() else return
+// The device's own clock is at 0 on each start, so all that it gives is the `uptime`.
+data Device { timers: Scheduler<Job>, started_at: Moment }
 
-  // A real device writes both of these to its storage, and then powers down until `alarm.at`.
-  start_again(saved: timers.save(), old_time: alarm.at)
+// A real device puts both of these in its storage, in one write.
+data Stored { timers: List<u8>, starts_at: Moment }
+
+// Set every timer, and wake, by this time.
+fn Device.now(self, uptime: Duration) -> Moment { @started_at + uptime }
+
+// Returns what to store before a sleep, or none if no timer would end it.
+fn Device.save(self) -> Stored? {
+  next = try @timers.next_wakeup()
+  Stored { timers: @timers.save(), starts_at: next.at }
 }
 
-// The device has lost its memory, and its clock has restarted. The old one would read `old_time`.
-fn start_again(saved: [u8], old_time: Moment) {
-  now = Moment.epoch()
-  var timers = Scheduler<Job>.restore(saved) catch refusal {
+fn start_again(stored: Stored) -> Device? {
+  var timers = Scheduler<Job>.restore(stored.timers) catch refusal {
     Console.print("set the timers afresh, since {refusal}")
-    return
+    return none
   }
 
-  timers.change_clock(from: old_time, to: now)
-  for firing in timers.wake(now).fired { Console.print("{firing.key.name} fired") }
-  for timer in timers.list() {
-    Console.print("{timer.key.name} in {timer.schedule.due - now}")
+  timers.change_clock(from: stored.starts_at, to: Moment.epoch())
+  Device { timers, started_at: Moment.epoch() }
+}
+
+fn main() {
+  uptime = 0s  // A real device reads its clock each time.
+  var device = Device { timers: Scheduler.new(), started_at: Moment.epoch() + 8h }
+  now = device.now(uptime)
+  device.timers.set(:heartbeat, Schedule { due: now + 5m, early: 1m, period: 5m })
+  device.timers.set(:send_logs, Schedule { due: now + 2m, is_deferrable: true })
+
+  stored = device.save() else return
+  device = start_again(stored) else return
+  for firing in device.timers.wake(device.now(uptime)).fired {
+    Console.print("{firing.key.name} fired")
+  }
+
+  for timer in device.timers.list() {
+    Console.print("{timer.key.name} in {timer.schedule.due - device.now(uptime)}")
   }
 }
 ```
@@ -189,10 +206,10 @@ That prints:
     heartbeat in 300s
 
 **Restoring an older save fires again whatever has fired since.** So save after every wakeup whose
-work mustn't be repeated. A save's times are by the clock that it was made with, so store `old_time`
+work mustn't be repeated. A save's times are by the clock that it was made with, so store `starts_at`
 in the same write.
 
-**`old_time` is what the old clock would read now.** If the device can start early or late, use the
+**`starts_at` is what the old clock would read now.** If the device can start early or late, use the
 time that it fell asleep plus how long it really slept. Pinned timers go by the restarted clock
 until you learn the real time, and report that change too.
 
