@@ -153,7 +153,7 @@ This device saves its timers, loses its memory and its clock, and carries on:
 ```stet
 import power/wakeups { Schedule, Scheduler }
 
-type Job = heartbeat | send_logs
+type Job = alarm | heartbeat | send_logs
 
 // The device's own clock is at 0 on each start, so all that it gives is the `uptime`.
 data Device { timers: Scheduler<Job>, started_at: Moment }
