@@ -65,3 +65,15 @@ test "a day with a deep sleep before every wakeup misses nothing, and saves noth
   expect fired.get(:heartbeat) == List.filled_by(288, beat => seven + 3m + 5m * beat)
   expect device.timers.totals == Totals { wakeups: 290, saved: 0 }
 }
+
+test "an overdue timer doesn't delay the others" {
+  (overdue, timeout) = (Job.send_logs, Job.alarm)
+  var device = Device { timers: Scheduler.new(), started_at: Moment.epoch() + 8h }
+  device.timers.set(overdue, Schedule { due: Moment.epoch() + 1h })
+  device.timers.set(timeout, Schedule { due: Moment.epoch() + 8h + 30m })
+  (slept, wakeup) = device.sleep_and_wake()
+  expect slept == 0s
+  expect device.time_left(timeout) == 30m
+  due = device.now(0s) - 7h
+  expect wakeup.fired == [Firing { key: overdue, due, occurrences: 1, missed: 1 }]
+}
