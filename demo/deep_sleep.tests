@@ -1,5 +1,5 @@
 import system { FakeLog, FakeStdout }
-import wakeups { Alarm, Firing, Totals, Wakeup }
+import wakeups { Alarm, Firing, Period, Totals, Wakeup }
 
 const readme: [u8] = embed "../README.md"
 const demo: [u8] = embed "deep_sleep.stet"
@@ -76,4 +76,78 @@ test "an overdue timer doesn't delay the others" {
   expect device.time_left(timeout) == 30m
   due = device.now(0s) - 7h
   expect wakeup.fired == [Firing { key: overdue, due, occurrences: 1, missed: 1 }]
+}
+
+// The ranges are small, so that timers often overlap and are often overdue.
+type Minutes = Int where 0 <= it <= 9
+type Offset = Int where -20 <= it <= 20
+
+// A timer with a period of 0 fires once.
+data Setting {
+  due_in: Offset,
+  early: Minutes,
+  late: Minutes,
+  period: Minutes,
+  is_deferrable: Bool,
+  is_pinned: Bool,
+}
+
+type Step = set(Job, Setting) | cancel(Job) | work(Minutes) | sleep
+
+fn Setting.schedule(self, now: Moment) -> Schedule {
+  Schedule {
+    due: now + 1m * @due_in,
+    early: 1m * @early,
+    late: 1m * @late,
+    period: Period.of(1m * @period),
+    is_deferrable: @is_deferrable,
+    is_pinned: @is_pinned,
+  }
+}
+
+// This says what fired without saying what either device's clock reads.
+fn fire(edit timers: Scheduler<Job>, now: Moment) -> List<(Job, Duration, Int, Int)> {
+  timers.wake(now).fired
+    .map(firing => (firing.key, firing.due - now, Int(firing.occurrences), Int(firing.missed)))
+}
+
+test "a device fires the same timers at the same times as one that keeps its memory and its clock" (
+  lead: Minutes,
+  is_punctual: Bool,
+  steps: List<Step>,
+) {
+  var twin = Scheduler<Job>.new(1m * lead, is_punctual), clock = seven
+  var device = Device { timers: twin, started_at: clock }, uptime = 0s
+  for step in steps + List.filled(3, Step.sleep) {
+    match step {
+      :set(job, setting) => {
+        device.timers.set(job, setting.schedule(device.now(uptime)))
+        twin.set(job, setting.schedule(clock))
+      }
+      :cancel(job) => {
+        device.timers.cancel(job)
+        twin.cancel(job)
+      }
+      :work(minutes) => {
+        uptime += 1m * minutes
+        clock += 1m * minutes
+      }
+      :sleep => {
+        next = twin.next_wakeup() else {
+          expect device.save() is none
+          continue
+        }
+
+        stored = device.save() else panic("a waking timer is set")
+        slept = max(stored.starts_at - device.now(uptime), 0s)
+        device = start_again(stored) else panic("it was just saved")
+        uptime = 0s
+
+        expect clock + slept == max(next.at, clock)
+        clock += slept
+        expect fire(edit device.timers, device.now(uptime)) == fire(edit twin, clock)
+        expect device.timers.totals == twin.totals
+      }
+    }
+  }
 }
