@@ -170,51 +170,58 @@ fn Device.save(self) -> Stored? {
   Stored { timers: @timers.save(), starts_at: next.at }
 }
 
+// The timers' time carries on from where it was, so there's no change of the clock to report.
 fn start_again(stored: Stored) -> Device? {
-  var timers = Scheduler<Job>.restore(stored.timers) catch refusal {
+  timers = Scheduler<Job>.restore(stored.timers) catch refusal {
     Console.print("set the timers afresh, since {refusal}")
     return none
   }
 
-  timers.change_clock(from: stored.starts_at, to: Moment.epoch())
-  Device { timers, started_at: Moment.epoch() }
+  Device { timers, started_at: stored.starts_at }
 }
 
 fn main() {
-  uptime = 0s  // A real device reads its clock each time.
-  var device = Device { timers: Scheduler.new(), started_at: Moment.epoch() + 8h }
-  now = device.now(uptime)
-  device.timers.set(:heartbeat, Schedule { due: now + 5m, early: 1m, period: 5m })
-  device.timers.set(:send_logs, Schedule { due: now + 2m, is_deferrable: true })
+  uptime = 0s                                 // A real device reads its clock each time.
+  seven = Moment.from_seconds(1_799_218_800)  // This is 07:00 on 2027-01-06.
+  var device = Device { timers: Scheduler.new(), started_at: seven - 2m }
+  device.timers.set(:alarm, Schedule { due: seven, period: 24h, is_pinned: true })
+  device.timers.set(:heartbeat, Schedule { due: seven + 3m, period: 5m })
+  device.timers.set(:send_logs, Schedule { due: seven + 1m, is_deferrable: true })
 
-  stored = device.save() else return
-  device = start_again(stored) else return
-  for firing in device.timers.wake(device.now(uptime)).fired {
-    Console.print("{firing.key.name} fired")
-  }
-
-  for timer in device.timers.list() {
-    Console.print("{timer.key.name} in {timer.schedule.due - device.now(uptime)}")
+  for _ in 0..3 {
+    stored = device.save() else return
+    Console.print("power down for {stored.starts_at - device.now(uptime)}")
+    device = start_again(stored) else return
+    for firing in device.timers.wake(device.now(uptime)).fired {
+      Console.print("  {firing.key.name} fired")
+    }
   }
 }
 ```
 
 That prints:
 
-    send_logs fired
-    heartbeat fired
-    heartbeat in 300s
+    power down for 120s
+      alarm fired
+    power down for 180s
+      send_logs fired
+      heartbeat fired
+    power down for 300s
+      heartbeat fired
+
+**Don't report the restart with `change_clock`.** Pinned timers would keep their dates on a clock
+that's back in 1970, and wait for decades. Add the restarted clock's reading to `starts_at` instead,
+as `Device.now` does. That works through any number of sleeps, without ever learning the real time.
 
 **Restoring an older save fires again whatever has fired since.** So save after every wakeup whose
 work mustn't be repeated. A save's times are by the clock that it was made with, so store `starts_at`
 in the same write.
 
 **`starts_at` is what the old clock would read now.** If the device can start early or late, use the
-time that it fell asleep plus how long it really slept. Pinned timers go by the restarted clock
-until you learn the real time, and report that change too.
+time that it fell asleep plus how long it really slept.
 
-**Restoring fires and moves nothing.** If the clock kept running, there's no change to report, and
-windows that passed meanwhile are treated as after any long sleep.
+**Restoring fires and moves nothing.** If the clock kept running, just go on using it. Windows that
+passed meanwhile are treated as after any long sleep.
 
 | A `BadSave` of | Means that the bytes |
 |-|-|

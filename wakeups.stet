@@ -352,8 +352,8 @@ fn Firing.wakeups_saved<K: Key + Owned>(self, forced_by: K?) -> Int {
   if forced_by == @key and hits > 0 { hits - 1 } else { hits }
 }
 
-// Reports that the clock was changed, or restarted. `from` and `to` are the old and the new clock's
-// readings of the same instant. Unpinned timers move by the difference, and nothing fires.
+// Reports that the clock was changed. `from` and `to` are the old and the new clock's readings of
+// the same instant. Unpinned timers move by the difference, and nothing fires.
 pub fn Scheduler.change_clock(edit self, from: Moment, to: Moment) fails OutOfRange {
   claim fails == any key: K {
     (old self).get(key) is some(schedule)
@@ -407,8 +407,9 @@ pub fn Scheduler.save<K: Key + Copy + Owned + Bytes<Anywhere>>(self) -> List<u8>
   envelope.wrap(contents)
 }
 
-// Makes a scheduler that answers exactly as the saved one would have. Nothing fires or moves, so if
-// the clock has restarted since, call `change_clock` next.
+// Makes a scheduler that answers exactly as the saved one would have. Nothing fires or moves. If
+// the clock has restarted since, go on passing in the times that the old one would read, as
+// README.md shows, since pinned timers wouldn't follow a `change_clock`.
 pub fn Scheduler.restore<K: Key + Copy + Owned + Bytes<Anywhere>>(saved: [u8]) -> Scheduler<K>
     fails BadSave {
   claim if not envelope.is_intact(saved) { fails :damaged }

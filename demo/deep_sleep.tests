@@ -13,8 +13,15 @@ test "the device that's tested here is the one in README.md" {
 
 test "the device carries on" {
   expect main() == 0
-  expect Console.out.utf8_lossy().lines()
-    == ["send_logs fired", "heartbeat fired", "heartbeat in 300s"]
+  expect Console.out.utf8_lossy().lines() == [
+    "power down for 120s",
+    "  alarm fired",
+    "power down for 180s",
+    "  send_logs fired",
+    "  heartbeat fired",
+    "power down for 300s",
+    "  heartbeat fired",
+  ]
 }
 
 test "the device starts afresh if it has no save" {
