@@ -165,9 +165,11 @@ data Stored { timers: List<u8>, starts_at: Moment }
 fn Device.now(self, uptime: Duration) -> Moment { @started_at + uptime }
 
 // Returns what to store before a sleep, or none if no timer would end it.
-fn Device.save(self) -> Stored? {
+fn Device.save(self, uptime: Duration) -> Stored? {
   next = try @timers.next_wakeup()
-  Stored { timers: @timers.save(), starts_at: next.at }
+
+  // If that wakeup has passed, the device starts again at once.
+  Stored { timers: @timers.save(), starts_at: max(next.at, @now(uptime)) }
 }
 
 // The timers' time carries on from where it was, so there's no change of the clock to report.
@@ -189,7 +191,7 @@ fn main() {
   device.timers.set(:send_logs, Schedule { due: seven + 1m, is_deferrable: true })
 
   for _ in 0..3 {
-    stored = device.save() else return
+    stored = device.save(uptime) else return
     Console.print("power down for {stored.starts_at - device.now(uptime)}")
     device = start_again(stored) else return
     for firing in device.timers.wake(device.now(uptime)).fired {

@@ -41,7 +41,7 @@ fn two_minutes_to_seven() -> Device {
 
 // Sleeps deeply, starts exactly when told, and returns how long it slept and the wakeup's report.
 fn Device.sleep_and_wake(edit self) -> (Duration, Wakeup<Job>) {
-  stored = @save() else panic("a waking timer is set")
+  stored = @save(0s) else panic("a waking timer is set")
   slept = max(stored.starts_at - @now(0s), 0s)
   self = start_again(stored) else panic("it was just saved")
   (slept, @timers.wake(@now(0s)))
@@ -141,11 +141,11 @@ test "a device fires the same timers at the same times as one that keeps its mem
       }
       :sleep => {
         next = twin.next_wakeup() else {
-          expect device.save() is none
+          expect device.save(uptime) is none
           continue
         }
 
-        stored = device.save() else panic("a waking timer is set")
+        stored = device.save(uptime) else panic("a waking timer is set")
         slept = max(stored.starts_at - device.now(uptime), 0s)
         device = start_again(stored) else panic("it was just saved")
         uptime = 0s
