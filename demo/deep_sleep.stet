@@ -21,6 +21,12 @@ fn Device.save(self, uptime: Duration) -> Stored? {
   Stored { timers: @timers.save(), starts_at: max(next.at, @now(uptime)) }
 }
 
+// Ask once the write is done. If it ran past `starts_at`, this is none, and the device stays awake.
+fn Device.time_to_sleep(self, stored: Stored, uptime: Duration) -> Duration? {
+  left = stored.starts_at - @now(uptime)
+  if left >= 0s { left } else { none }
+}
+
 // The timers' time carries on from where it was, so there's no change of the clock to report.
 fn start_again(stored: Stored) -> Device? {
   timers = Scheduler<Job>.restore(stored.timers) catch refusal {
@@ -41,8 +47,11 @@ fn main() {
 
   for _ in 0..3 {
     stored = device.save(uptime) else return
-    Console.print("power down for {stored.starts_at - device.now(uptime)}")
-    device = start_again(stored) else return
+    if device.time_to_sleep(stored, uptime) is some(left) {
+      Console.print("power down for {left}")
+      device = start_again(stored) else return
+    }
+
     for firing in device.timers.wake(device.now(uptime)).fired {
       Console.print("  {firing.key.name} fired")
     }

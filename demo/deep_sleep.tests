@@ -42,7 +42,7 @@ fn two_minutes_to_seven() -> Device {
 // Sleeps deeply, starts exactly when told, and returns how long it slept and the wakeup's report.
 fn Device.sleep_and_wake(edit self) -> (Duration, Wakeup<Job>) {
   stored = @save(0s) else panic("a waking timer is set")
-  slept = max(stored.starts_at - @now(0s), 0s)
+  slept = @time_to_sleep(stored, 0s) else panic("the write took no time")
   self = start_again(stored) else panic("it was just saved")
   (slept, @timers.wake(@now(0s)))
 }
@@ -85,6 +85,14 @@ test "an overdue timer doesn't delay the others" {
   expect wakeup.fired == [Firing { key: overdue, due, occurrences: 1, missed: 1 }]
 }
 
+test "a slow write shortens the sleep, or keeps the device awake" {
+  device = two_minutes_to_seven()
+  stored = device.save(0s) else panic("a waking timer is set")
+  expect device.time_to_sleep(stored, 1s) == 1m + 59s
+  expect device.time_to_sleep(stored, 2m) == 0s
+  expect device.time_to_sleep(stored, 2m + 1us) is none
+}
+
 // The ranges are small, so that timers often overlap and are often overdue.
 type Minutes = Int where 0 <= it <= 9
 type Offset = Int where -20 <= it <= 20
@@ -99,7 +107,8 @@ data Setting {
   is_pinned: Bool,
 }
 
-type Step = set(Job, Setting) | cancel(Job) | work(Minutes) | sleep
+// A sleep begins with a write to storage, which takes that many minutes.
+type Step = set(Job, Setting) | cancel(Job) | work(Minutes) | sleep(Minutes)
 
 fn Setting.schedule(self, now: Moment) -> Schedule {
   Schedule {
@@ -125,7 +134,7 @@ test "a device fires the same timers at the same times as one that keeps its mem
 ) {
   var twin = Scheduler<Job>.new(1m * lead, is_punctual), clock = seven
   var device = Device { timers: twin, started_at: clock }, uptime = 0s
-  for step in steps + List.filled(3, Step.sleep) {
+  for step in steps + List.filled(3, Step.sleep(0)) {
     match step {
       :set(job, setting) => {
         device.timers.set(job, setting.schedule(device.now(uptime)))
@@ -139,19 +148,23 @@ test "a device fires the same timers at the same times as one that keeps its mem
         uptime += 1m * minutes
         clock += 1m * minutes
       }
-      :sleep => {
+      :sleep(writing) => {
         next = twin.next_wakeup() else {
           expect device.save(uptime) is none
           continue
         }
 
         stored = device.save(uptime) else panic("a waking timer is set")
-        slept = max(stored.starts_at - device.now(uptime), 0s)
-        device = start_again(stored) else panic("it was just saved")
-        uptime = 0s
+        uptime += 1m * writing
+        clock += 1m * writing
+        twin_wakes_at = max(next.at, clock)
+        if device.time_to_sleep(stored, uptime) is some(left) {
+          clock += left
+          device = start_again(stored) else panic("it was just saved")
+          uptime = 0s
+        }
 
-        expect clock + slept == max(next.at, clock)
-        clock += slept
+        expect clock == twin_wakes_at
         expect fire(edit device.timers, device.now(uptime)) == fire(edit twin, clock)
         expect device.timers.totals == twin.totals
       }
