@@ -53,6 +53,8 @@ slow for a million of them.
 - No bytes make restoring panic, or give a scheduler that breaks these rules. A save is refused if
   it's empty, cut short, added to or changed in any one byte, or has an unknown version or an
   impossible value.
+- A device that follows README.md through deep sleep fires the same timers, at the same real times,
+  as one that kept its memory and its clock.
 - Through any changes of the clock, an unpinned timer keeps the time left until each occurrence, and
   a pinned timer keeps its due times.
 - A change of the clock fires nothing, and alters only due times. If it would move a next due time

@@ -95,7 +95,7 @@ for the same time again.
 one. Otherwise timers wait for a clock that went back to catch up, and a jump forward is taken for a
 long sleep. The change itself fires nothing. If it jumps past a pinned timer's windows, they fire at
 the next wakeup, as missed. If it goes back, a pinned timer waits for its next occurrence that
-hasn't fired.
+hasn't fired. For a clock that restarts at 0, see "Deep sleep" instead.
 
 **A late timer still fires.** Each item of `fired` has the timer's `key`, the time it was `due`, how
 many `occurrences` it stands for, and how many of their windows were `missed`. So after a long
@@ -188,6 +188,12 @@ fn start_again(stored: Stored) -> Device? {
   Device { timers, started_at: stored.starts_at }
 }
 
+// Call this if the device ever learns the real time. If it fails, nothing changes.
+fn Device.learn_time(edit self, real_time: Moment, uptime: Duration) {
+  @timers.change_clock(from: @now(uptime), to: real_time)
+  @started_at = real_time - uptime
+}
+
 fn main() {
   uptime = 0s                                 // A real device reads its clock each time.
   seven = Moment.from_seconds(1_799_218_800)  // This is 07:00 on 2027-01-06.
@@ -207,6 +213,10 @@ fn main() {
       Console.print("  {firing.key.name} fired")
     }
   }
+
+  // The device takes it for 07:08, and hears that it's 07:09.
+  device.learn_time(seven + 9m, uptime)
+  for timer in device.timers.list() { Console.print("{timer.key.name} at {timer.schedule.due}") }
 }
 ```
 
@@ -219,6 +229,8 @@ That prints:
       heartbeat fired
     power down for 300s
       heartbeat fired
+    heartbeat at 2027-01-06T07:14:00.000Z
+    alarm at 2027-01-07T07:00:00.000Z
 
 **Don't report the restart with `change_clock`.** Pinned timers would keep their dates on a clock
 that's back in 1970, and wait for decades. Add the restarted clock's reading to `starts_at` instead,
@@ -228,8 +240,16 @@ as `Device.now` does. That works through any number of sleeps, without ever lear
 work mustn't be repeated. A save's times are by the clock that it was made with, so store `starts_at`
 in the same write.
 
-**`starts_at` is what the old clock would read now.** If the device can start early or late, use the
-time that it fell asleep plus how long it really slept.
+**If the device later learns the real time,** it reports a change from its own time to that one, and
+goes by the real time from then on, as `Device.learn_time` does. Unpinned timers keep the time that
+they have left, and pinned ones keep their due times. So above, the heartbeat is still 5m away, and
+the alarm is a minute nearer. A pinned timer that's found to be overdue fires at the next wakeup.
+Ask for that wakeup and save again before the next sleep.
+
+**`starts_at` is only right if the device starts when it's told to.** If it can start early or late,
+store the time that it fell asleep too, and start from that plus how long it really slept. Do the
+same if it sleeps with no waking timer set. If it can't measure the sleep, every timer is off by the
+error, and learning the real time puts only the pinned ones right.
 
 **Restoring fires and moves nothing.** If the clock kept running, just go on using it. Windows that
 passed meanwhile are treated as after any long sleep.
@@ -327,6 +347,8 @@ period makes the arithmetic on times overflow.
 - Which timer is named when both the last safe moments and the closings tie, and the order among
   equal due times. NOTES.md has those rules, and tests/model.tests compares them with a slow model.
 - That a restored scheduler goes on to give exactly the same answers as the saved one.
+- That the device under "Deep sleep" fires the same timers, at the same real times, as one that kept
+  its memory and its clock (demo/deep_sleep.tests).
 - That `save` succeeds, and that the saves of earlier releases can be read.
 - That `restore` refuses unknown versions and impossible values, and that no bytes make it panic
   (forged_saves.tests). Not panicking is proved only of the package's own code, apart from its

@@ -37,6 +37,12 @@ fn start_again(stored: Stored) -> Device? {
   Device { timers, started_at: stored.starts_at }
 }
 
+// Call this if the device ever learns the real time. If it fails, nothing changes.
+fn Device.learn_time(edit self, real_time: Moment, uptime: Duration) {
+  @timers.change_clock(from: @now(uptime), to: real_time)
+  @started_at = real_time - uptime
+}
+
 fn main() {
   uptime = 0s                                 // A real device reads its clock each time.
   seven = Moment.from_seconds(1_799_218_800)  // This is 07:00 on 2027-01-06.
@@ -56,4 +62,8 @@ fn main() {
       Console.print("  {firing.key.name} fired")
     }
   }
+
+  // The device takes it for 07:08, and hears that it's 07:09.
+  device.learn_time(seven + 9m, uptime)
+  for timer in device.timers.list() { Console.print("{timer.key.name} at {timer.schedule.due}") }
 }

@@ -21,6 +21,8 @@ test "the device carries on" {
     "  heartbeat fired",
     "power down for 300s",
     "  heartbeat fired",
+    "heartbeat at 2027-01-06T07:14:00.000Z",
+    "alarm at 2027-01-07T07:00:00.000Z",
   ]
 }
 
@@ -73,6 +75,14 @@ test "a day with a deep sleep before every wakeup misses nothing, and saves noth
   expect device.timers.totals == Totals { wakeups: 290, saved: 0 }
 }
 
+test "on learning the real time, the heartbeat keeps its time left, and the alarm its time of day" {
+  var device = two_minutes_to_seven()
+  _ = device.sleep_and_wake()
+  device.learn_time(seven + 1m, 0s)
+  expect device.time_left(:heartbeat) == 3m and device.time_left(:alarm) == 23h + 59m
+  expect device.sleep_and_wake().0 == 3m and device.now(0s) == seven + 4m
+}
+
 test "an overdue timer doesn't delay the others" {
   (overdue, timeout) = (Job.send_logs, Job.alarm)
   var device = Device { timers: Scheduler.new(), started_at: Moment.epoch() + 8h }
@@ -108,7 +118,7 @@ data Setting {
 }
 
 // A sleep begins with a write to storage, which takes that many minutes.
-type Step = set(Job, Setting) | cancel(Job) | work(Minutes) | sleep(Minutes)
+type Step = set(Job, Setting) | cancel(Job) | work(Minutes) | learn_time(Offset) | sleep(Minutes)
 
 fn Setting.schedule(self, now: Moment) -> Schedule {
   Schedule {
@@ -147,6 +157,12 @@ test "a device fires the same timers at the same times as one that keeps its mem
       :work(minutes) => {
         uptime += 1m * minutes
         clock += 1m * minutes
+      }
+      :learn_time(error) => {
+        real_time = clock + 1m * error
+        device.learn_time(real_time, uptime)
+        twin.change_clock(from: clock, to: real_time)
+        clock = real_time
       }
       :sleep(writing) => {
         next = twin.next_wakeup() else {
