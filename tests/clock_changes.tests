@@ -1,6 +1,6 @@
 // What happens when a caller reports that the clock was changed.
 
-import wakeups { Alarm, Firing, OutOfRange, Schedule, Scheduler, Totals, Wakeup }
+import wakeups { Alarm, Firing, OutOfRange, Period, Schedule, Scheduler, Totals, Wakeup }
 
 const start = Moment.epoch()
 const first_time = start - 1us * (1 << 59)
@@ -70,6 +70,40 @@ test "a change that would move a timer past the last time is refused, and moves 
 
   timers.change_clock(from: start, to: start + 1s)
   expect timers.list().map(timer => timer.schedule.due) == [start + 11s, last_time]
+
+  // Now that b is due at the last time, it stays there.
+  timers.change_clock(from: start + 1s, to: start + 5s)
+  expect timers.list().map(timer => timer.schedule.due) == [start + 15s, last_time]
+}
+
+test "a timeout that's due at the last time stays there, unpinned, and stops no change" {
+  today = start + 24h * 20_824  // This is 2027-01-06.
+  timeout = Schedule {
+    due: last_time,
+    period: each(Period.of(1h), none),
+    is_deferrable: each(false, true),
+  }
+
+  var timers = Scheduler<Text>.new()
+  timers.set("heartbeat", Schedule { due: start + 5m, period: 5m })
+  timers.set("timeout", timeout)
+  if each(false, true) { timers = Scheduler<Text>.restore(timers.save()) }
+
+  timers.change_clock(from: start, to: today)
+  expect timers.wake(today).fired.is_empty()
+  expect timers.get("heartbeat")?.due == today + 5m and timers.get("timeout") == timeout
+
+  timers.change_clock(from: today, to: start)
+  expect timers.get("heartbeat")?.due == start + 5m and timers.get("timeout") == timeout
+}
+
+test "a repeating timer stays at the last time once its next occurrence is due then" {
+  poll = Schedule { due: last_time - 1h, early: 1m, late: 1m, period: 1h }
+  var timers = Scheduler<Text>.new()
+  timers.set("poll", poll)
+  _ = timers.wake(poll.due)
+  timers.change_clock(from: poll.due, to: each(first_time, start, last_time))
+  expect timers.get("poll") == Schedule { ..poll, due: last_time }
 }
 
 test "a pinned timer near the last time doesn't stop a change" {
