@@ -129,7 +129,8 @@ pub data Run {
   timers: Scheduler<Int>,
   now: Moment,
   // These timers were set with less than the delay left before their windows closed, and there's
-  // been no wakeup since. A pinned timer counts as set anew when the clock is changed forward.
+  // been no wakeup since. A timer that's pinned, or due at the last Moment, counts as set anew when
+  // the clock is changed forward.
   set_too_late: Set<Int>,
   // How many times any other waking timer fired after a window that was at least as long as the
   // delay.
@@ -195,8 +196,7 @@ pub fn run_steps(
         // If the change is refused, the device keeps its old clock.
         timers.change_clock(now, to) catch _ { continue }
         if to > now {
-          overtaken = timers.list()
-            .filter(timer => timer.schedule.is_pinned and is_too_late(timer.schedule, to, delay))
+          overtaken = timers.list().filter(timer => is_overtaken(timer.schedule, to, delay))
           set_too_late.extend(overtaken.map(timer => timer.key))
         }
 
@@ -256,6 +256,11 @@ fn wakes_with_room(timer: Schedule?, delay: Tolerance) -> Bool {
 // Less than the delay is left before the window closes.
 fn is_too_late(schedule: Schedule, now: Moment, delay: Tolerance) -> Bool {
   schedule.due.micros() + schedule.late.micros() < now.micros() + delay.micros()
+}
+
+// A change forward to `now` leaves the timer where it is, with less than the delay to spare.
+fn is_overtaken(schedule: Schedule, now: Moment, delay: Tolerance) -> Bool {
+  (schedule.is_pinned or schedule.due.micros() == 1 << 59) and is_too_late(schedule, now, delay)
 }
 
 spec fn all_can_wait(
@@ -339,8 +344,9 @@ spec fn has_advanced(first: Schedule, periods: Int, current: Schedule?) -> Bool 
 pub type Event = wake(Moment) | change_clock(Moment, Moment)
 
 // Makes the same run with any changes of the clock in it too, and also returns how far those moved
-// the clock in all, in microseconds. An unpinned timer has moved just that far, and a pinned one
-// not at all. So each occurrence is still counted once.
+// the clock in all, in microseconds, leaving out any that found the timer due at the last Moment.
+// An unpinned timer has moved just that far, and a pinned one not at all. So each occurrence is
+// still counted once.
 pub fn count_through_changes(
   edit timers: Scheduler<Text>,
   key: Text,
@@ -363,8 +369,9 @@ pub fn count_through_changes(
         }
       }
       :change_clock(from, to) => {
+        is_due_last = timers.get(key)?.due.micros() == 1 << 59
         timers.change_clock(from, to) catch _ { continue }
-        jumps += (to - from).micros()
+        if not is_due_last { jumps += (to - from).micros() }
       }
     }
   }

@@ -94,6 +94,10 @@ pub fn Schedule.after_jump(self, jump: Duration) -> Schedule? {
   Schedule { ..self, due }
 }
 
+// No change of the clock moves it: it's pinned, or next due at the last Moment, which means
+// "never".
+pub spec fn Schedule.stays_put(self) -> Bool { @is_pinned or @due.micros() == 1 << 59 }
+
 // The latest time to ask for a wakeup, on a device that can take `lead` to wake.
 pub spec fn Schedule.last_safe_moment(self, lead: Tolerance) -> Moment {
   max(@closes() - lead, @opens())

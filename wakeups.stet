@@ -357,19 +357,30 @@ fn Firing.wakeups_saved<K: Key + Owned>(self, forced_by: K?) -> Int {
 pub fn Scheduler.change_clock(edit self, from: Moment, to: Moment) fails OutOfRange {
   claim fails == any key: K {
     (old self).get(key) is some(schedule)
-      and not schedule.is_pinned
+      and not schedule.stays_put()
       and not (-(1 << 59) <= schedule.due.micros() + to.micros() - from.micros() <= 1 << 59)
   }
 
   claim if fails { identical(self, old self) }
 
-  // A pinned timer keeps its due time, and any other keeps the time that it has left.
+  // A clock can always be corrected, if it and each timer that will ever be due are within 4,500
+  // years of 1970.
+  claim if fails and from.micros().abs() <= 1 << 57 and to.micros().abs() <= 1 << 57 {
+    any key: K {
+      (old self).get(key) is some(schedule)
+        and schedule.due.micros().abs() > 1 << 57
+        and schedule.due < schedule.due + 1us
+    }
+  }
+
+  // A timer that's pinned or due at the last Moment keeps its due time, and any other keeps the
+  // time that it has left.
   claim if succeeds {
     every key: K {
       if (old self).get(key) is some(before) {
         @get(key) is some(after)
           and after == Schedule { ..before, due: after.due }
-          and if before.is_pinned {
+          and if before.stays_put() {
             after.due == before.due
           } else {
             after.due - to == before.due - from

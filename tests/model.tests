@@ -2,7 +2,7 @@
 // in whole microseconds, looks at one occurrence at a time, and uses none of the package's
 // arithmetic.
 
-import wakeups { Alarm, Firing, Schedule, Scheduler, Timer, Totals, Wakeup }
+import wakeups { Alarm, Firing, OutOfRange, Schedule, Scheduler, Timer, Totals, Wakeup }
 
 // The ranges are small, so that windows often overlap and tie.
 type Name = Int where 0 <= it <= 4
@@ -27,25 +27,30 @@ data Setting {
   is_pinned: Bool = false,
 }
 
-// `jumps` adds up the changes of the clock since the timer was set.
-data Pending { name: Int, setting: Setting, times_fired: Int = 0, jumps: Int = 0 }
+// The setting's ticks count from `origin`. `jumps` adds up the changes of the clock that have moved
+// the timer.
+data Pending { name: Int, setting: Setting, origin: Int, times_fired: Int = 0, jumps: Int = 0 }
 
 // The timer that has waited longest is first.
 data Model { is_punctual: Bool, timers: List<Pending> = [], totals: Totals = Totals {} }
 
+const last_time = 1 << 59
+
 fn moment(tick: Int) -> Moment { Moment.epoch() + 1us * tick }
 
 fn Pending.due(self) -> Int {
-  @setting.first_due + @setting.period * @times_fired + if @setting.is_pinned { 0 } else { @jumps }
+  @origin + @setting.first_due + @setting.period * @times_fired + @jumps
 }
 
 fn Pending.opens(self) -> Int { @due() - @setting.early }
 
-fn Pending.closes(self) -> Int { @due() + @setting.late }
+fn Pending.closes(self) -> Int { min(@due() + @setting.late, last_time) }
 
 fn Pending.last_safe(self, lead: Int) -> Int { max(@closes() - lead, @opens()) }
 
-fn Pending.is_finished(self) -> Bool { @setting.period == 0 and @times_fired > 0 }
+fn Pending.is_finished(self) -> Bool {
+  (@setting.period == 0 and @times_fired > 0) or @due() > last_time
+}
 
 fn Pending.schedule(self) -> Schedule {
   Schedule {
@@ -111,6 +116,18 @@ fn Model.wake(edit self, lead: Int, now: Int) -> Wakeup<Int> {
   Wakeup { forced_by, fired: fired.sorted_by(firing => firing.due), saved }
 }
 
+// Returns false if the change is refused.
+fn Model.change_clock(edit self, jump: Int) -> Bool {
+  var moved = copy @timers
+  for edit timer in moved {
+    if not timer.setting.is_pinned and timer.due() != last_time { timer.jumps += jump }
+  }
+
+  if moved.any(timer => timer.due().abs() > last_time) { return false }
+  @timers = moved
+  true
+}
+
 // Picks out the first timer again and again. In a tie, that's the one that has waited longest.
 fn Model.list(self) -> List<Timer<Int>> {
   var left = copy @timers, listed = List<Timer<Int>>()
@@ -129,20 +146,20 @@ fn wake_both(edit timers: Scheduler<Int>, edit model: Model, lead: Int, now: Int
   wakeup
 }
 
-fn compare_with_model(lead: Span, steps: [Step], is_punctual: Bool) {
+fn compare_with_model(lead: Span, steps: [Step], is_punctual: Bool, origin: Int = 0) {
   var timers = Scheduler<Int>.new(lead: 1us * lead, is_punctual), model = Model { is_punctual }
   for step in steps {
     match step {
       :set(name, setting) => {
-        timers.set(name, Pending { name, setting }.schedule())
+        timers.set(name, Pending { name, setting, origin }.schedule())
         model.timers.retain(timer => timer.name != name)
-        model.timers.push(Pending { name, setting })
+        model.timers.push(Pending { name, setting, origin })
       }
       :cancel(name) => {
         expect (timers.cancel(name) is not none) == model.timers.any(timer => timer.name == name)
         model.timers.retain(timer => timer.name != name)
       }
-      :wake_at(now) => _ = wake_both(edit timers, edit model, lead, now)
+      :wake_at(now) => _ = wake_both(edit timers, edit model, lead, origin + now)
       :wake_when_told => if timers.next_wakeup() is some(alarm) {
         deferrable =
           model.timers.filter(timer => timer.setting.is_deferrable).map(timer => timer.name)
@@ -150,9 +167,10 @@ fn compare_with_model(lead: Span, steps: [Step], is_punctual: Bool) {
         expect wakeup.fired.any(firing => firing.key == alarm.forced_by)
         expect wakeup.fired.all(firing => firing.missed == 0 or deferrable.has(firing.key))
       }
-      :change_clock(from, to) => {
-        timers.change_clock(moment(from), moment(to))
-        for edit timer in model.timers { timer.jumps += to - from }
+      :change_clock(from, to) => if model.change_clock(to - from) {
+        timers.change_clock(moment(origin + from), moment(origin + to))
+      } else {
+        expect timers.change_clock(moment(origin + from), moment(origin + to)) fails OutOfRange {}
       }
       :save_and_restore => timers = Scheduler<Int>.restore(timers.save())
     }
@@ -168,6 +186,12 @@ fn compare_with_model(lead: Span, steps: [Step], is_punctual: Bool) {
 
 test "it agrees with the model" (lead: Span, steps: List<Step>) {
   compare_with_model(lead, steps, is_punctual: each(false, true))
+}
+
+// The highest tick is the last time, so timers are set for it, repeat onto it and are moved onto
+// it.
+test "it agrees with the model at the end of time" (lead: Span, steps: List<Step>) {
+  compare_with_model(lead, steps, is_punctual: each(false, true), origin: last_time - 30)
 }
 
 // Random steps seldom make two repeating timers tie after they've fired, so this tries every pair
