@@ -57,6 +57,9 @@ slow for a million of them.
   as one that kept its memory and its clock.
 - Through any changes of the clock, an unpinned timer keeps the time left until each occurrence, and
   a pinned timer keeps its due times.
+- In every rule about changes of the clock, a timer whose next due time is exactly the last Moment
+  counts as pinned, however it came to be due then. So it stays there, forward or back, and never
+  causes a refusal. Its schedule reads back unaltered.
 - A change of the clock fires nothing, and alters only due times. If it would move a next due time
   outside the range of times, it's refused and moves nothing.
 

@@ -49,7 +49,7 @@ demo/main.stet is a longer example, whose keys are the cases of a variant. Build
 | `early`, `late` | Its window runs from `due - early` to `due + late`, including both ends. Each is 0s by default. |
 | `period` | If you give one, there's another occurrence with the same tolerances at `due + period`, `due + period * 2` and so on. |
 | `is_deferrable` | The timer never wakes the device. It fires at the first wakeup once its window has opened, however late that is, and never if there isn't one. |
-| `is_pinned` | The timer keeps its due times when the clock is changed, like an alarm for 07:00. By default a timer measures time passing, and keeps the time that it has left. |
+| `is_pinned` | The timer keeps its due times when the clock is changed, like an alarm for 07:00. By default a timer measures time passing, and keeps the time that it has left, unless it's due "never" (see below). |
 
 A tolerance can't be negative, and a period has to be positive. Breaking that panics, so check a
 value from outside with `Tolerance.of` or `Period.of`.
@@ -66,7 +66,7 @@ value from outside with `Tolerance.of` or `Period.of`.
 | `next_wakeup()` | Returns when to wake (`at`) and why (`forced_by`), or none if no timer can wake the device. Ask again after any change. |
 | `wake(now)` | Fires every timer whose window has opened, and returns `fired`, `forced_by` and `saved`. Call it too when the device is awake for some other reason. |
 | `totals` | The `wakeups`, `saved` and `free_rides` so far. |
-| `change_clock(from, to)` | Moves every unpinned timer by the difference between the old and the new clock's readings of the same instant. It fails with `OutOfRange`, and moves nothing, if a next due time would leave a Moment's range. |
+| `change_clock(from, to)` | Moves every unpinned timer that isn't due at the last Moment by the difference between the old and the new clock's readings of the same instant. It fails with `OutOfRange`, and moves nothing, if a next due time would leave a Moment's range. |
 | `save()` | Returns bytes that hold the lead, whether it's punctual, the totals, every timer and the order that decides ties. |
 | `Scheduler<K>.restore(saved)` | Makes a scheduler from those bytes, or fails with a `BadSave`. |
 
@@ -96,6 +96,12 @@ one. Otherwise timers wait for a clock that went back to catch up, and a jump fo
 long sleep. The change itself fires nothing. If it jumps past a pinned timer's windows, they fire at
 the next wakeup, as missed. If it goes back, a pinned timer waits for its next occurrence that
 hasn't fired. For a clock that restarts at 0, see "Deep sleep" instead.
+
+**A timer that's due "never" stays that way.** A change of the clock, forward or back, treats a
+timer whose next due time is exactly the last Moment (about 18,000 years after 1970) as if it were
+pinned. So it never causes a refusal, and its schedule reads back unaltered. Adding a huge Duration
+to a Moment gives that time, and it's the same if a period or an earlier change took the timer
+there. An unpinned timer that's due even a microsecond sooner still moves, and can cause a refusal.
 
 **A late timer still fires.** Each item of `fired` has the timer's `key`, the time it was `due`, how
 many `occurrences` it stands for, and how many of their windows were `missed`. So after a long
@@ -295,10 +301,10 @@ your own work runs past the next wakeup, that counts as waking late.
   lead and was set by its last safe moment. That too holds over a whole run, whatever other timers
   are set or canceled. If the device is quicker than its lead, a window only has to be as long as
   the real delay, and to be set that long before it closes.
-- Both promises about missing no window hold through any reported changes of the clock, with a
-  pinned timer counting as set anew at a change forward.
-- With no change of the clock, a timer whose window reaches the last Moment (about 18,000 years
-  after 1970) is never missed, however late it's set and however slow the device is.
+- Both promises about missing no window hold through any reported changes of the clock. A timer
+  that's pinned, or due at the last Moment, counts as set anew at a change forward.
+- With no change of the clock, a timer whose window reaches the last Moment is never missed, however
+  late it's set and however slow the device is.
 - Just after a wakeup, the next one is at a later time, if only by a microsecond.
 - For a fixed set of one-time timers, waking when told comes to an end with no waking timer left. No
   plan that wakes between each waking timer's opening and its last safe moment has fewer wakeups.
@@ -324,14 +330,14 @@ your own work runs past the next wakeup, that counts as waking late.
   number of waking timers, less the wakeups that were made.
 
 **Changes of the clock**
-- An unpinned timer keeps the time that it has left, and a pinned one keeps its due time. No timer
-  is lost or added, and the rest of each schedule, the lead and the totals stay as they were. So
-  does the order of who has waited longest, which decides ties.
-- A change is refused exactly when an unpinned timer's next due time would be out of range, and then
-  nothing changes.
+- A timer that's pinned, or next due at the last Moment, keeps its due time. Any other keeps the
+  time that it has left. No timer is lost or added, and the rest of each schedule, the lead and the
+  totals stay as they were. So does the order of who has waited longest, which decides ties.
+- A change is refused exactly when it would move one of those other timers' next due times out of
+  range, and then nothing changes.
 - No drift: through any wakeups and changes, a repeating timer that's still set has moved on by one
-  period for each occurrence that fired, plus the changes if it's unpinned. A one-time timer fires
-  at most once.
+  period for each occurrence that fired, plus, if it's unpinned, each change that didn't find it due
+  at the last Moment. A one-time timer fires at most once.
 
 **Saving**
 - What `save` returns is accepted, unless a total is one that no device could reach (see NOTES.md).

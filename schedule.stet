@@ -21,7 +21,8 @@ pub data Schedule {
   // wakeup, even if the window has closed by then.
   is_deferrable: Bool = false,
   // A pinned timer keeps its due times when the clock is changed, like an alarm for 07:00. Any
-  // other timer measures time passing, so it keeps the time that it has left.
+  // other timer measures time passing, so it keeps the time that it has left. But one that's next
+  // due at the last Moment, which means "never", stays there as if it were pinned.
   is_pinned: Bool = false,
 }
 
@@ -89,7 +90,7 @@ pub fn Schedule.remaining_after(self, now: Moment) -> Schedule? {
 // Returns the schedule on a clock that has jumped forward by `jump`, or back if that's negative.
 // It's none if the due time would be outside a Moment's range.
 pub fn Schedule.after_jump(self, jump: Duration) -> Schedule? {
-  if @is_pinned { return self }
+  if @is_pinned or @due == end_of_time { return self }
   due = try Moment.checked_from_micros(@due.micros() + jump.micros())
   Schedule { ..self, due }
 }

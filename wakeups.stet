@@ -353,7 +353,8 @@ fn Firing.wakeups_saved<K: Key + Owned>(self, forced_by: K?) -> Int {
 }
 
 // Reports that the clock was changed. `from` and `to` are the old and the new clock's readings of
-// the same instant. Unpinned timers move by the difference, and nothing fires.
+// the same instant. Unpinned timers move by the difference, unless they're due at the last Moment,
+// and nothing fires.
 pub fn Scheduler.change_clock(edit self, from: Moment, to: Moment) fails OutOfRange {
   claim fails == any key: K {
     (old self).get(key) is some(schedule)

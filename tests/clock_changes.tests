@@ -114,11 +114,13 @@ test "a pinned timer near the last time doesn't stop a change" {
   expect timers.list().map(timer => timer.schedule.due) == [start + 12s, last_time - 1s]
 }
 
-test "a timer can be moved from the last time to the first, with its whole window, but no further" {
+test "a timer can be moved across the range of times, with its whole window, but no further" {
   var timers = Scheduler<Text>.new()
-  timers.set("a", Schedule { due: last_time, early: 1s, late: 5s })
-  timers.change_clock(from: last_time, to: first_time)
+  timers.set("a", Schedule { due: last_time - 1us, early: 1s, late: 5s })
+  timers.change_clock(from: last_time - 1us, to: first_time)
   expect timers.next_wakeup()?.at == first_time + 5s
   expect timers.change_clock(from: start + 1us, to: start) fails OutOfRange {}
   expect timers.get("a") == Schedule { due: first_time, early: 1s, late: 5s }
+  timers.change_clock(from: first_time, to: last_time)
+  expect timers.get("a") == Schedule { due: last_time, early: 1s, late: 5s }
 }
