@@ -47,7 +47,8 @@ slow for a million of them.
 - The list has every timer that's set, once, with its schedule from the next occurrence on. Listing
   and saving change nothing.
 - A restored scheduler answers every later series of calls exactly as the saved one would have, ties
-  and totals included. So an older save fires again whatever has fired since.
+  and totals included. So an older save fires again whatever has fired since. That takes keys that
+  the restoring build knows, and that read back equal. One unreadable key refuses the whole save.
 - A save keeps whether the scheduler is punctual. Saves from before there was a choice still
   restore, and aren't punctual.
 - No bytes make restoring panic, or give a scheduler that breaks these rules. A save is refused if

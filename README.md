@@ -264,12 +264,33 @@ passed meanwhile are treated as after any long sleep.
 |-|-|
 | `:damaged` | Are empty, or were cut short, added to or changed. Pass exactly what `save` returned, with no padding. The checksum catches accidents, and not forgery. |
 | `:unknown_version(n)` | Are in another version of the format. This package writes 2 for a punctual scheduler and 1 for any other, and reads both. |
-| `:invalid` | Hold an impossible value, or keys that can't be read as a K. |
+| `:invalid` | Hold an impossible value, a key that can't be read as a K, or two keys that read back the same. |
+
+## Saved keys
 
 To be saved, keys can be whole numbers, texts, cases of your own variant, or anything else that
-Stet's `bytes` can write. Other keys work for every other call. A case is saved by its name, so a
-later build can add or reorder cases, but not rename them. `save` only fails, with `TooDeep`, if
-your variant contains itself and a key is nested about 250 levels deep.
+Stet's `bytes` can write, within the limits below. Other keys work for every other call. `save`
+doesn't check those limits. It only fails, with `TooDeep`, if your variant contains itself and a key
+is nested about 250 levels deep.
+
+- **Every saved key must be one that the restoring build knows.** One that isn't makes the whole
+  save `:invalid`, with all its other timers and its totals. A later build can add or reorder cases.
+  But removing or renaming a case, or rolling back past a new one, can lose the whole save. So set
+  no timer with a new case while you might still roll back to a build without it.
+- **A case is saved by a 16-bit hash of its name.** So a new case can, rarely, inherit the timer of
+  one that was removed, with no error: `stop_token` comes back as `erase_clock`.
+- **A key must read back equal to what was written.** One with a field that isn't written, as with
+  `skip`, comes back altered, so `get` and `cancel` no longer find it by the original. Two keys that
+  differ only in that field make the save `:invalid`.
+
+**To retire a case safely:**
+1. Keep the case in the variant, but stop setting its timers. After each restore, cancel any that it
+   has, and save again.
+2. Remove the case only when every save that could still be restored was made that way. If a device
+   could skip that build, or go back to an older save, keep the case.
+3. When you do remove it, write `Job is Bytes { removed = ["stop_token"] }`, with
+   `import bytes { Bytes }`. Then `stet check` refuses a new case with the same hash. That line
+   doesn't rescue a save that still has the old case.
 
 ## What's proved
 
@@ -355,6 +376,7 @@ period makes the arithmetic on times overflow.
 - That a restored scheduler goes on to give exactly the same answers as the saved one.
 - That the device under "Deep sleep" fires the same timers, at the same real times, as one that kept
   its memory and its clock (demo/deep_sleep.tests).
+- The limits under "Saved keys" (tests/saved_keys.tests).
 - That `save` succeeds, and that the saves of earlier releases can be read.
 - That `restore` refuses unknown versions and impossible values, and that no bytes make it panic
   (forged_saves.tests). Not panicking is proved only of the package's own code, apart from its

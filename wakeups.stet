@@ -91,7 +91,7 @@ pub type BadSave =
   // They're empty, or were cut short, added to or changed.
   | damaged
   | unknown_version(u8)
-  // They're intact, but hold an impossible value, or keys of another type.
+  // They're intact, but hold an impossible value, or a key that's repeated or isn't of this type.
   | invalid
 
 BadSave is Shown {
@@ -407,7 +407,8 @@ pub fn Scheduler.change_clock(edit self, from: Moment, to: Moment) fails OutOfRa
 }
 
 // Returns bytes from which `restore` can make this scheduler again, in a later run. It only fails
-// if the keys' type contains itself, and a key is nested too deeply to be read back.
+// if the keys' type contains itself, and a key is nested too deeply to be read back. Each key has
+// to be one that the restoring build knows, and to read back equal (see "Saved keys" in README.md).
 pub fn Scheduler.save<K: Key + Copy + Owned + Bytes<Anywhere>>(self) -> List<u8> fails TooDeep {
   claim if succeeds { envelope.is_intact(result) }
 
