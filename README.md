@@ -59,8 +59,8 @@ value from outside with `Tolerance.of` or `Period.of`.
 | Call | What it does |
 |-|-|
 | `Scheduler<K>.new(lead, is_punctual)` | Makes a scheduler whose timers have keys of type K. By default the lead is 0s, and it isn't punctual. You can read both back, as `lead` and `is_punctual`. |
-| `set(key, schedule)` | Sets a timer, replacing any with the same key. |
-| `cancel(key)` | Removes a timer. |
+| `set(key, schedule)` | Sets a timer, replacing any with the same key. The next wakeup may move either way, sooner or later. |
+| `cancel(key)` | Removes a timer. The next wakeup may move either way, sooner or later. |
 | `get(key)` | Returns a timer's schedule, from its next occurrence on. |
 | `list()` | Returns the `key` and that `schedule` of every timer, in order of due times, with ties as in a wakeup's report. |
 | `next_wakeup()` | Returns when to wake (`at`) and why (`forced_by`), or none if no timer can wake the device. Ask again after any change. |
@@ -151,6 +151,9 @@ soon as a wakeup finds their windows open, which may be before or after they're 
   and each may be 10s late, there's one wakeup, at 15s.
 - **While any waking timer repeats, being punctual can cost wakeups,** since nothing is waited for.
   An upload that opens at 11m can't share the poll's wakeup at 10m.
+- **Setting a timer can make the wakeup later, and canceling one can make it sooner.** Beside a daily
+  timer, one that's due at 1m and may be 1h late has its wakeup at 1m. Set another for 30m, and the
+  two share a wakeup then. So replace your alarm after every change, or you may wake twice.
 
 ## Deep sleep
 

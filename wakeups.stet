@@ -118,7 +118,8 @@ pub fn Scheduler.new(lead: Tolerance = 0s, is_punctual: Bool = false) -> Schedul
   Scheduler { timetable: Timetable.new(lead), lead, is_punctual }
 }
 
-// Sets a timer, replacing any that has the same key. The next wakeup may now be sooner.
+// Sets a timer, replacing any that has the same key. The next wakeup may move either way, sooner or
+// later, so ask for it again.
 pub fn Scheduler.set(edit self, key: K, schedule: Schedule) {
   claim @get(key) == schedule
   claim every other: K { other == key or @get(other) == (old self).get(other) }
@@ -126,7 +127,8 @@ pub fn Scheduler.set(edit self, key: K, schedule: Schedule) {
   @timetable.put(key, schedule)
 }
 
-// Removes a timer, and returns its schedule if it was set.
+// Removes a timer, and returns its schedule if it was set. The next wakeup may move either way,
+// sooner or later, so ask for it again.
 pub fn Scheduler.cancel(edit self, key: K) -> ignorable Schedule? {
   claim result == (old self).get(key) and @get(key) is none
   claim every other: K { other == key or @get(other) == (old self).get(other) }

@@ -165,3 +165,14 @@ test "the widest window is woken for when it's due, at either end of time" {
   timers.set("a", Schedule { due, early: longest, late: longest })
   expect wake_when_told(edit timers) == (due - start, "a", ["a"])
 }
+
+test "setting a timer can make the wakeup later, and canceling it can make it sooner" {
+  var timers = Scheduler<Text>.new(is_punctual: true)
+  timers.set("a", Schedule { due: start + 1m, late: 1h })
+  timers.set("daily", Schedule { due: start + 24h, period: 24h })
+  expect timers.next_wakeup() == Alarm { at: start + 1m, forced_by: "a" }
+  timers.set("b", Schedule { due: start + 30m })
+  expect timers.next_wakeup() == Alarm { at: start + 30m, forced_by: "b" }
+  timers.cancel("b")
+  expect timers.next_wakeup() == Alarm { at: start + 1m, forced_by: "a" }
+}
