@@ -1,15 +1,7 @@
 # Notes
 
 ## Open questions about the spec
-**May a punctual scheduler spend extra wakeups on one-time timers?** The ticket "Wake when a timer
-is due" asks for a wakeup at the forcing timer's due time. SPEC.md promises the fewest wakeups for a
-fixed set of one-time timers, and the ticket doesn't lift that. They clash: if a is due at 10s and b
-at 15s, and each may be 10s late, waking at a's due time takes two wakeups where one would do. The
-spec's promise is kept, so that wakeup is at 15s. If the answer is yes, remove that wait.
-
-The wait is also made when a later wakeup could have taken b at no cost, as with a third timer at
-25s. Whether one could depends on every later timer, so finding out after each change would be too
-slow for a million of them.
+None.
 
 ## Rules that must always hold
 - No timer fires before its window opens.
@@ -21,7 +13,8 @@ slow for a million of them.
   opening if that's later. The timer with the earliest of those forces the next wakeup. In a tie,
   the window that closes first wins. An ordinary scheduler asks for the wakeup at that moment.
 - A punctual scheduler asks for it at that timer's due time, if that's sooner. But while no waking
-  timer repeats, it waits for every waking window that opens by that last safe moment.
+  timer repeats, it waits for every waking window that opens by that last safe moment, even where
+  that saves nothing. Any waking timer that repeats, however distant, ends that wait.
 - A punctual scheduler never asks for a later wakeup than an ordinary one with the same timers and
   lead would.
 - When a punctual scheduler has just one timer, a waking one, the wakeup is at its due time or its

@@ -148,9 +148,12 @@ soon as a wakeup finds their windows open, which may be before or after they're 
 
 - **One-time timers still take the fewest wakeups.** While no waking timer repeats, a wakeup waits
   for the last waking window that opens by its last safe moment. If a is due at 10s and b at 15s,
-  and each may be 10s late, there's one wakeup, at 15s.
+  and each may be 10s late, there's one wakeup, at 15s. It waits even where that saves nothing, as
+  when a third timer at 25s could have taken b.
 - **While any waking timer repeats, being punctual can cost wakeups,** since nothing is waited for.
-  An upload that opens at 11m can't share the poll's wakeup at 10m.
+  An upload that opens at 11m can't share the poll's wakeup at 10m. That holds however distant the
+  repeating timer is, and the cost can be large: 1,000 one-time timers, due a second apart and each
+  up to 1h late, take one punctual wakeup, or 1,000 once a yearly waking timer is added.
 - **Setting a timer can make the wakeup later, and canceling one can make it sooner.** Beside a daily
   timer, one that's due at 1m and may be 1h late has its wakeup at 1m. Set another for 30m, and the
   two share a wakeup then. So replace your alarm after every change, or you may wake twice.

@@ -124,6 +124,13 @@ test "one-time timers still take the fewest wakeups" {
   expect timers.next_wakeup() is none
 }
 
+test "the wait for one-time timers is made even if a later wakeup could have taken one" {
+  var timers = overlapping()
+  timers.set("c", Schedule { due: start + 25s })
+  expect wake_when_told(edit timers) == (15s, "a", ["a", "b"])
+  expect wake_when_told(edit timers) == (25s, "c", ["c"])
+}
+
 test "a wakeup doesn't wait for a window that opens after the last safe moment" {
   (opens, at) = each((19s, 19s), (19s + 1us, 10s))
   var timers = Scheduler<Text>.new(lead: 1s, is_punctual: true)
@@ -149,6 +156,22 @@ test "a wakeup waits for no other timer while any waking timer repeats" {
   }
 
   expect timers.next_wakeup() == Alarm { at: start + 15s, forced_by: "a" }
+}
+
+test "a yearly timer turns one wakeup for 1,000 one-time timers into 1,000" {
+  (has_yearly, wakeups) = each((false, 1), (true, 1000))
+  year = 24h * 365
+  var timers = Scheduler<Int>.new(is_punctual: true), fired = 0
+  for key in 1..=1000 {
+    timers.set(key, Schedule { due: start + 1s * key, late: 1h })
+  }
+
+  if has_yearly { timers.set(0, Schedule { due: start + year, period: year }) }
+  while timers.next_wakeup() is some(alarm) and alarm.at < start + year {
+    fired += timers.wake(alarm.at).fired.size
+  }
+
+  expect fired == 1000 and timers.totals.wakeups == wakeups
 }
 
 test "a poll is on time, even if an upload opens just after it's due" {
