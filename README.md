@@ -176,18 +176,18 @@ data Stored { timers: List<u8>, starts_at: Moment }
 // Set every timer, and wake, by this time.
 fn Device.now(self, uptime: Duration) -> Moment { @started_at + uptime }
 
-// Returns what to store before a sleep, or none if no timer would end it.
-fn Device.save(self, uptime: Duration) -> Stored? {
-  next = try @timers.next_wakeup()
-
-  // If that wakeup has passed, the device starts again at once.
-  Stored { timers: @timers.save(), starts_at: max(next.at, @now(uptime)) }
+// Returns what to store. If the next wakeup has passed, the device is to start again at once.
+fn Device.save(self, uptime: Duration) -> Stored {
+  now = @now(uptime)
+  wake_at = @timers.next_wakeup()?.at else now
+  Stored { timers: @timers.save(), starts_at: max(wake_at, now) }
 }
 
-// Ask once the write is done. If it ran past `starts_at`, this is none, and the device stays awake.
+// Ask once the write is done. This is none, and the device stays awake, if the write ran past
+// `starts_at` or no timer would end the sleep.
 fn Device.time_to_sleep(self, stored: Stored, uptime: Duration) -> Duration? {
   left = stored.starts_at - @now(uptime)
-  if left >= 0s { left } else { none }
+  if left >= 0s and @timers.next_wakeup() is not none { left } else { none }
 }
 
 // The timers' time carries on from where it was, so there's no change of the clock to report.
@@ -207,7 +207,9 @@ fn Device.learn_time(edit self, real_time: Moment, uptime: Duration) {
 }
 
 fn main() {
-  uptime = 0s                                 // A real device reads its clock each time.
+  // A real device reads its clock wherever this is used.
+  uptime = 0s
+
   seven = Moment.from_seconds(1_799_218_800)  // This is 07:00 on 2027-01-06.
   var device = Device { timers: Scheduler.new(), started_at: seven - 2m }
   device.timers.set(:alarm, Schedule { due: seven, period: 24h, is_pinned: true })
@@ -215,7 +217,7 @@ fn main() {
   device.timers.set(:send_logs, Schedule { due: seven + 1m, is_deferrable: true })
 
   for _ in 0..3 {
-    stored = device.save(uptime) else return
+    stored = device.save(uptime)
     if device.time_to_sleep(stored, uptime) is some(left) {
       Console.print("power down for {left}")
       device = start_again(stored) else return
@@ -249,8 +251,8 @@ that's back in 1970, and wait for decades. Add the restarted clock's reading to 
 as `Device.now` does. That works through any number of sleeps, without ever learning the real time.
 
 **Restoring an older save fires again whatever has fired since.** So save after every wakeup whose
-work mustn't be repeated. A save's times are by the clock that it was made with, so store `starts_at`
-in the same write.
+work mustn't be repeated. A save's times are by the clock that it was made with, so store
+`starts_at` in the same write.
 
 **If the device later learns the real time,** it reports a change from its own time to that one, and
 goes by the real time from then on, as `Device.learn_time` does. Unpinned timers keep the time that
@@ -260,7 +262,7 @@ Ask for that wakeup and save again before the next sleep.
 
 **`starts_at` is only right if the device starts when it's told to.** If it can start early or late,
 store the time that it fell asleep too, and start from that plus how long it really slept. Do the
-same if it sleeps with no waking timer set. If it can't measure the sleep, every timer is off by the
+same to sleep with no waking timer set. If it can't measure the sleep, every timer is off by the
 error, and learning the real time puts only the pinned ones right.
 
 **Restoring fires and moves nothing.** If the clock kept running, just go on using it. Windows that

@@ -13,18 +13,18 @@ data Stored { timers: List<u8>, starts_at: Moment }
 // Set every timer, and wake, by this time.
 fn Device.now(self, uptime: Duration) -> Moment { @started_at + uptime }
 
-// Returns what to store before a sleep, or none if no timer would end it.
-fn Device.save(self, uptime: Duration) -> Stored? {
-  next = try @timers.next_wakeup()
-
-  // If that wakeup has passed, the device starts again at once.
-  Stored { timers: @timers.save(), starts_at: max(next.at, @now(uptime)) }
+// Returns what to store. If the next wakeup has passed, the device is to start again at once.
+fn Device.save(self, uptime: Duration) -> Stored {
+  now = @now(uptime)
+  wake_at = @timers.next_wakeup()?.at else now
+  Stored { timers: @timers.save(), starts_at: max(wake_at, now) }
 }
 
-// Ask once the write is done. If it ran past `starts_at`, this is none, and the device stays awake.
+// Ask once the write is done. This is none, and the device stays awake, if the write ran past
+// `starts_at` or no timer would end the sleep.
 fn Device.time_to_sleep(self, stored: Stored, uptime: Duration) -> Duration? {
   left = stored.starts_at - @now(uptime)
-  if left >= 0s { left } else { none }
+  if left >= 0s and @timers.next_wakeup() is not none { left } else { none }
 }
 
 // The timers' time carries on from where it was, so there's no change of the clock to report.
@@ -44,7 +44,9 @@ fn Device.learn_time(edit self, real_time: Moment, uptime: Duration) {
 }
 
 fn main() {
-  uptime = 0s                                 // A real device reads its clock each time.
+  // A real device reads its clock wherever this is used.
+  uptime = 0s
+
   seven = Moment.from_seconds(1_799_218_800)  // This is 07:00 on 2027-01-06.
   var device = Device { timers: Scheduler.new(), started_at: seven - 2m }
   device.timers.set(:alarm, Schedule { due: seven, period: 24h, is_pinned: true })
@@ -52,7 +54,7 @@ fn main() {
   device.timers.set(:send_logs, Schedule { due: seven + 1m, is_deferrable: true })
 
   for _ in 0..3 {
-    stored = device.save(uptime) else return
+    stored = device.save(uptime)
     if device.time_to_sleep(stored, uptime) is some(left) {
       Console.print("power down for {left}")
       device = start_again(stored) else return

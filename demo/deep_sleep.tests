@@ -43,8 +43,8 @@ fn two_minutes_to_seven() -> Device {
 
 // Sleeps deeply, starts exactly when told, and returns how long it slept and the wakeup's report.
 fn Device.sleep_and_wake(edit self) -> (Duration, Wakeup<Job>) {
-  stored = @save(0s) else panic("a waking timer is set")
-  slept = @time_to_sleep(stored, 0s) else panic("the write took no time")
+  stored = @save(0s)
+  slept = @time_to_sleep(stored, 0s) else panic("a waking timer is set")
   self = start_again(stored) else panic("it was just saved")
   (slept, @timers.wake(@now(0s)))
 }
@@ -97,10 +97,19 @@ test "an overdue timer doesn't delay the others" {
 
 test "a slow write shortens the sleep, or keeps the device awake" {
   device = two_minutes_to_seven()
-  stored = device.save(0s) else panic("a waking timer is set")
+  stored = device.save(0s)
   expect device.time_to_sleep(stored, 1s) == 1m + 59s
   expect device.time_to_sleep(stored, 2m) == 0s
   expect device.time_to_sleep(stored, 2m + 1us) is none
+}
+
+test "a device saves after its last timer too, so a later start doesn't fire that again" {
+  var device = Device { timers: Scheduler.new(), started_at: seven - 2m }
+  device.timers.set(:alarm, Schedule { due: seven })
+  expect device.sleep_and_wake().1.fired.size == 1
+  stored = device.save(0s)
+  expect device.time_to_sleep(stored, 0s) is none
+  expect start_again(stored) is some(restarted) and restarted.timers.list().is_empty()
 }
 
 // The ranges are small, so that timers often overlap and are often overdue.
@@ -165,14 +174,14 @@ test "a device fires the same timers at the same times as one that keeps its mem
         clock = real_time
       }
       :sleep(writing) => {
+        stored = device.save(uptime)
+        uptime += 1m * writing
+        clock += 1m * writing
         next = twin.next_wakeup() else {
-          expect device.save(uptime) is none
+          expect device.time_to_sleep(stored, uptime) is none
           continue
         }
 
-        stored = device.save(uptime) else panic("a waking timer is set")
-        uptime += 1m * writing
-        clock += 1m * writing
         twin_wakes_at = max(next.at, clock)
         if device.time_to_sleep(stored, uptime) is some(left) {
           clock += left
