@@ -154,9 +154,9 @@ soon as a wakeup finds their windows open, which may be before or after they're 
   An upload that opens at 11m can't share the poll's wakeup at 10m. That holds however distant the
   repeating timer is, and the cost can be large: 1,000 one-time timers, due a second apart and each
   up to 1h late, take one punctual wakeup, or 1,000 once a yearly waking timer is added.
-- **Setting a timer can make the wakeup later, and canceling one can make it sooner.** Beside a daily
-  timer, one that's due at 1m and may be 1h late has its wakeup at 1m. Set another for 30m, and the
-  two share a wakeup then. So replace your alarm after every change, or you may wake twice.
+- **Setting a timer can make the wakeup later, and canceling one can make it sooner.** Beside a
+  daily timer, one that's due at 1m and may be 1h late has its wakeup at 1m. Set another for 30m,
+  and the two share a wakeup then. So replace your alarm after every change, or you may wake twice.
 
 ## Deep sleep
 
