@@ -1,4 +1,4 @@
-const start = Moment.epoch()
+import ./tests/helpers { Woken, first_moment, last_moment, longest, start, wake_when_told }
 
 // Returns a one-time schedule whose window has these ends.
 fn window(opens: Duration, closes: Duration) -> Schedule {
@@ -248,7 +248,7 @@ test "sleeping through a window isn't a saving" {
 test "savings can add up to more than 64 bits" {
   var timers = Scheduler<Int>.new()
   for key in 0..64 {
-    timers.set(key, Schedule { due: start, early: 1us * (1 << 60), period: 1us })
+    timers.set(key, Schedule { due: start, early: longest, period: 1us })
   }
 
   expect timers.wake(start).saved == i128((1 << 59) + 1) * 64 - 1
@@ -271,22 +271,22 @@ test "the lead isn't cut short for another timer, waking or deferrable" {
   expect timers.keys_fired_at(50s) == ["mail"]
 }
 
-// Sets one-time timers in this order, wakes when told, and returns each wakeup's time, the timer
-// that forced it, and what it saved.
-fn plan(lead: Tolerance, windows: [(Text, Schedule)]) -> List<(Duration, Text, i128)> {
-  var timers = Scheduler<Text>.new(lead), wakeups = List<(Duration, Text, i128)>()
+// Sets the timers in this order.
+fn scheduler_of(lead: Tolerance, windows: [(Text, Schedule)]) -> Scheduler<Text> {
+  var timers = Scheduler<Text>.new(lead)
   for (key, schedule) in windows { timers.set(key, schedule) }
-  while timers.next_wakeup() is some(alarm) {
-    wakeups.push((alarm.at - start, alarm.forced_by, timers.wake(alarm.at).saved))
-  }
-
-  wakeups
+  timers
 }
 
 test "with a lead, windows that only touch take two wakeups" {
   windows: List<(Text, Schedule)> = [("a", window(0s, 10s)), ("b", window(10s, 20s))]
-  expect plan(0s, windows) == [(10s, "a", 1)]
-  expect plan(100ms, windows) == [(9.9s, "a", 0), (19.9s, "b", 0)]
+  var with_no_lead = scheduler_of(0s, windows), with_lead = scheduler_of(100ms, windows)
+  expect wake_when_told(edit with_no_lead)
+    == [Woken { at: 10s, forced_by: "a", fired: ["a", "b"], saved: 1 }]
+  expect wake_when_told(edit with_lead) == [
+    Woken { at: 9.9s, forced_by: "a", fired: ["a"] },
+    Woken { at: 19.9s, forced_by: "b", fired: ["b"] },
+  ]
 }
 
 test "windows that overlap by the lead share a wakeup" {
@@ -300,15 +300,19 @@ test "windows that overlap by the lead share a wakeup" {
 }
 
 test "the earliest last safe moment forces the wakeup, even if another window closes first" {
-  expect plan(100ms, [("a", window(10s, 10s)), ("b", window(0s, 10.05s))])
-    == [(9.95s, "b", 0), (10s, "a", 0)]
+  var timers = scheduler_of(100ms, [("a", window(10s, 10s)), ("b", window(0s, 10.05s))])
+  expect wake_when_told(edit timers) == [
+    Woken { at: 9.95s, forced_by: "b", fired: ["b"] },
+    Woken { at: 10s, forced_by: "a", fired: ["a"] },
+  ]
 }
 
 test "when last safe moments tie, the window that closes first forces the wakeup" {
-  exact = window(10s, 10s)
-  other = each(window(0s, 10.1s), window(10s, 10.05s))
-  expect plan(100ms, [("a", exact), ("b", other)]) == [(10s, "a", 1)]
-  expect plan(100ms, [("b", other), ("a", exact)]) == [(10s, "a", 1)]
+  exact: (Text, Schedule) = ("a", window(10s, 10s))
+  other: (Text, Schedule) = ("b", each(window(0s, 10.1s), window(10s, 10.05s)))
+  var timers = scheduler_of(100ms, each([exact, other], [other, exact]))
+  expect wake_when_told(edit timers).map(wakeup => (wakeup.at, wakeup.forced_by, wakeup.saved))
+    == [(10s, "a", 1)]
 }
 
 test "a timer that's set after its last safe moment asks for a wakeup at once" {
@@ -320,10 +324,12 @@ test "a timer that's set after its last safe moment asks for a wakeup at once" {
 }
 
 test "the longest lead wakes the device as each window opens, at either end of time" {
-  longest = 1us * (1 << 60)
-  end = 1us * (1 << 59)
-  windows: List<(Text, Schedule)> = [("last", window(end, end)), ("first", window(0s - end, 0s))]
-  expect plan(longest, windows) == [(0s - end, "first", 0), (end, "last", 0)]
+  (first, last) = (first_moment - start, last_moment - start)
+  var timers = scheduler_of(longest, [("last", window(last, last)), ("first", window(first, 0s))])
+  expect wake_when_told(edit timers) == [
+    Woken { at: first, forced_by: "first", fired: ["first"] },
+    Woken { at: last, forced_by: "last", fired: ["last"] },
+  ]
 }
 
 test "a lead that's longer than the window doesn't wake the device for nothing" {

@@ -1,22 +1,9 @@
 // What happens when a caller reports that the clock was changed.
 
 import wakeups { Alarm, Firing, OutOfRange, Period, Schedule, Scheduler, Totals, Wakeup }
+import ./helpers { Woken, first_moment, last_moment, start, wake_when_told }
 
-const start = Moment.epoch()
-const first_time = start - 1us * (1 << 59)
-const last_time = start + 1us * (1 << 59)
 const heartbeat = Schedule { due: start + 5m, early: 1m, period: 5m }
-
-// Wakes when told, and returns each wakeup's time, the timer that forced it, and those that fired.
-fn run_to_the_end(edit timers: Scheduler<Text>) -> List<(Duration, Text, List<Text>)> {
-  var wakeups = List<(Duration, Text, List<Text>)>()
-  while timers.next_wakeup() is some(alarm) {
-    keys = timers.wake(alarm.at).fired.map(firing => firing.key)
-    wakeups.push((alarm.at - start, alarm.forced_by, keys))
-  }
-
-  wakeups
-}
 
 test "going from 1970 to 2027 fires no timeout, and misses no heartbeat" {
   today = start + 24h * 365 * 57
@@ -54,32 +41,36 @@ test "a change keeps who has waited longest, and the opposite change undoes it" 
   timers.set("c", Schedule { due: start + 10s, late: 5s })
   timers.change_clock(from: start, to: start + 60s)
   var undone = copy timers
-  expect run_to_the_end(edit timers) == [(75s, "a", ["a", "b", "c"])]
+  expect wake_when_told(edit timers)
+    == [Woken { at: 75s, forced_by: "a", fired: ["a", "b", "c"], saved: 2 }]
   expect timers.totals == Totals { wakeups: 1, saved: 2 }
 
   undone.change_clock(from: start + 60s, to: start)
-  expect run_to_the_end(edit undone) == [(15s, "a", ["a", "c"]), (75s, "b", ["b"])]
+  expect wake_when_told(edit undone) == [
+    Woken { at: 15s, forced_by: "a", fired: ["a", "c"], saved: 1 },
+    Woken { at: 75s, forced_by: "b", fired: ["b"] },
+  ]
 }
 
-test "a change that would move a timer past the last time is refused, and moves nothing" {
+test "a change that would move a timer past the last Moment is refused, and moves nothing" {
   var timers = Scheduler<Text>.new()
   timers.set("a", Schedule { due: start + 10s })
-  timers.set("b", Schedule { due: last_time - 1s, is_deferrable: each(false, true) })
+  timers.set("b", Schedule { due: last_moment - 1s, is_deferrable: each(false, true) })
   expect timers.change_clock(from: start, to: start + 2s) fails OutOfRange {}
-  expect timers.list().map(timer => timer.schedule.due) == [start + 10s, last_time - 1s]
+  expect timers.list().map(timer => timer.schedule.due) == [start + 10s, last_moment - 1s]
 
   timers.change_clock(from: start, to: start + 1s)
-  expect timers.list().map(timer => timer.schedule.due) == [start + 11s, last_time]
+  expect timers.list().map(timer => timer.schedule.due) == [start + 11s, last_moment]
 
-  // Now that b is due at the last time, it stays there.
+  // Now that b is due at the last Moment, it stays there.
   timers.change_clock(from: start + 1s, to: start + 5s)
-  expect timers.list().map(timer => timer.schedule.due) == [start + 15s, last_time]
+  expect timers.list().map(timer => timer.schedule.due) == [start + 15s, last_moment]
 }
 
-test "a timeout that's due at the last time stays there, unpinned, and stops no change" {
+test "a timeout that's due at the last Moment stays there, unpinned, and stops no change" {
   today = start + 24h * 20_824  // This is 2027-01-06.
   timeout = Schedule {
-    due: last_time,
+    due: last_moment,
     period: each(Period.of(1h), none),
     is_deferrable: each(false, true),
   }
@@ -97,30 +88,30 @@ test "a timeout that's due at the last time stays there, unpinned, and stops no 
   expect timers.get("heartbeat")?.due == start + 5m and timers.get("timeout") == timeout
 }
 
-test "a repeating timer stays at the last time once its next occurrence is due then" {
-  poll = Schedule { due: last_time - 1h, early: 1m, late: 1m, period: 1h }
+test "a repeating timer stays at the last Moment once its next occurrence is due then" {
+  poll = Schedule { due: last_moment - 1h, early: 1m, late: 1m, period: 1h }
   var timers = Scheduler<Text>.new()
   timers.set("poll", poll)
   _ = timers.wake(poll.due)
-  timers.change_clock(from: poll.due, to: each(first_time, start, last_time))
-  expect timers.get("poll") == Schedule { ..poll, due: last_time }
+  timers.change_clock(from: poll.due, to: each(first_moment, start, last_moment))
+  expect timers.get("poll") == Schedule { ..poll, due: last_moment }
 }
 
-test "a pinned timer near the last time doesn't stop a change" {
+test "a pinned timer near the last Moment doesn't stop a change" {
   var timers = Scheduler<Text>.new()
   timers.set("a", Schedule { due: start + 10s })
-  timers.set("b", Schedule { due: last_time - 1s, is_pinned: true })
+  timers.set("b", Schedule { due: last_moment - 1s, is_pinned: true })
   timers.change_clock(from: start, to: start + 2s)
-  expect timers.list().map(timer => timer.schedule.due) == [start + 12s, last_time - 1s]
+  expect timers.list().map(timer => timer.schedule.due) == [start + 12s, last_moment - 1s]
 }
 
 test "a timer can be moved across the range of times, with its whole window, but no further" {
   var timers = Scheduler<Text>.new()
-  timers.set("a", Schedule { due: last_time - 1us, early: 1s, late: 5s })
-  timers.change_clock(from: last_time - 1us, to: first_time)
-  expect timers.next_wakeup()?.at == first_time + 5s
+  timers.set("a", Schedule { due: last_moment - 1us, early: 1s, late: 5s })
+  timers.change_clock(from: last_moment - 1us, to: first_moment)
+  expect timers.next_wakeup()?.at == first_moment + 5s
   expect timers.change_clock(from: start + 1us, to: start) fails OutOfRange {}
-  expect timers.get("a") == Schedule { due: first_time, early: 1s, late: 5s }
-  timers.change_clock(from: first_time, to: last_time)
-  expect timers.get("a") == Schedule { due: last_time, early: 1s, late: 5s }
+  expect timers.get("a") == Schedule { due: first_moment, early: 1s, late: 5s }
+  timers.change_clock(from: first_moment, to: last_moment)
+  expect timers.get("a") == Schedule { due: last_moment, early: 1s, late: 5s }
 }

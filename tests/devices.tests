@@ -2,33 +2,21 @@
 // timers that no wakeup suits.
 
 import wakeups { Alarm, Firing, Period, Schedule, Scheduler, Totals }
+import ./helpers { start, wake_when_told }
 
-const start = Moment.epoch()
-
-// Wakes for a day at the times that `alarm_clock` makes of the alarms, and returns what fired.
-fn run_for_a_day(
-  edit timers: Scheduler<Text>,
-  alarm_clock: fn(Moment) -> Moment,
-) -> List<Firing<Text>> {
-  var fired = List<Firing<Text>>()
-  while timers.next_wakeup() is some(alarm) and alarm.at <= start + 24h {
-    fired.append(timers.wake(alarm_clock(alarm.at)).fired)
-  }
-
-  fired
-}
+const tomorrow = start + 24h
 
 fn misses_in_a_day(edit timers: Scheduler<Text>, alarm_clock: fn(Moment) -> Moment) -> Int {
-  run_for_a_day(edit timers, alarm_clock).sum(firing => firing.missed)
+  wake_when_told(edit timers, tomorrow, alarm_clock).sum(wakeup => wakeup.missed)
 }
 
 test "a slow device misses no poll, even if an upload opens just as the poll closes" {
   var timers = Scheduler<Text>.new(lead: 100ms)
   timers.set("poll", Schedule { due: start, late: 1m, period: 10m })
   timers.set("upload", Schedule { due: start + each(1m, 1m + 1us), late: 9m + 30s, period: 10m })
-  fired = run_for_a_day(edit timers, at => at + 1ms)
-  expect fired.sum(firing => firing.missed) == 0
-  expect fired.sum(firing => firing.occurrences) == 287
+  woken = wake_when_told(edit timers, tomorrow, at => at + 1ms)
+  expect woken.sum(wakeup => wakeup.missed) == 0
+  expect woken.sum(wakeup => wakeup.fired.size) == 287
   expect timers.totals == Totals { wakeups: 144, saved: 143 }
 }
 
@@ -50,9 +38,9 @@ test "a slow device misses no heartbeat, even if mail opens just as one closes" 
   var timers = Scheduler<Text>.new(lead: 100ms)
   timers.set("heartbeat", Schedule { due: start + 5m, early: 1m, period: 5m })
   timers.set("mail", Schedule { due: start + 15m, late: 5m, period: 15m })
-  fired = run_for_a_day(edit timers, at => at + 20ms)
-  expect fired.sum(firing => firing.missed) == 0
-  expect fired.sum(firing => firing.occurrences) == 383
+  woken = wake_when_told(edit timers, tomorrow, at => at + 20ms)
+  expect woken.sum(wakeup => wakeup.missed) == 0
+  expect woken.sum(wakeup => wakeup.fired.size) == 383
   expect timers.totals == Totals { wakeups: 288, saved: 95 }
 }
 

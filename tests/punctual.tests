@@ -2,22 +2,14 @@
 
 import codec
 import wakeups { Alarm, Firing, Schedule, Scheduler, Totals, Wakeup }
+import ./helpers { Woken, first_moment, last_moment, longest, start, wake_when_told }
 
-const start = Moment.epoch()
 const poll = Schedule { due: start + 10m, early: 2m, late: 2m, period: 10m }
 
 fn polling(is_punctual: Bool) -> Scheduler<Text> {
   var timers = Scheduler<Text>.new(lead: 100ms, is_punctual)
   timers.set("poll", poll)
   timers
-}
-
-// Wakes when told, and returns when that was, the timer that forced it, and those that fired.
-fn wake_when_told(edit timers: Scheduler<Text>) -> (Duration, Text, List<Text>) {
-  alarm = timers.next_wakeup() else panic("a waking timer is set")
-  wakeup = timers.wake(alarm.at)
-  expect wakeup.forced_by == alarm.forced_by
-  (alarm.at - start, alarm.forced_by, wakeup.fired.map(firing => firing.key))
 }
 
 test "a scheduler is only punctual if it's asked to be" {
@@ -46,7 +38,8 @@ test "the wakeup is at the due time of the timer that can't wait, and not at the
   var timers = Scheduler<Text>.new(is_punctual: true)
   timers.set("upload", Schedule { due: start + 10s, late: 60s })
   timers.set("poll", Schedule { due: start + 20s, early: 5s, late: 5s })
-  expect wake_when_told(edit timers) == (20s, "poll", ["upload", "poll"])
+  expect wake_when_told(edit timers)
+    == [Woken { at: 20s, forced_by: "poll", fired: ["upload", "poll"], saved: 1 }]
   expect timers.next_wakeup() is none and timers.totals == Totals { wakeups: 1, saved: 1 }
 }
 
@@ -55,8 +48,10 @@ test "a deferrable timer rides on a punctual wakeup" {
   timers.set("a", Schedule { due: start + 10s, late: 5s })
   timers.set("b", Schedule { due: start + 60s, early: 5s, late: 5s })
   timers.set("logs", Schedule { due: start + 5s, late: 1m, is_deferrable: true })
-  expect wake_when_told(edit timers) == (10s, "a", ["logs", "a"])
-  expect wake_when_told(edit timers) == (60s, "b", ["b"])
+  expect wake_when_told(edit timers) == [
+    Woken { at: 10s, forced_by: "a", fired: ["logs", "a"] },
+    Woken { at: 60s, forced_by: "b", fired: ["b"] },
+  ]
   expect timers.totals == Totals { wakeups: 2, saved: 0, free_rides: 1 }
 }
 
@@ -120,15 +115,18 @@ fn overlapping() -> Scheduler<Text> {
 
 test "one-time timers still take the fewest wakeups" {
   var timers = overlapping()
-  expect wake_when_told(edit timers) == (15s, "a", ["a", "b"])
+  expect wake_when_told(edit timers)
+    == [Woken { at: 15s, forced_by: "a", fired: ["a", "b"], saved: 1 }]
   expect timers.next_wakeup() is none
 }
 
 test "the wait for one-time timers is made even if a later wakeup could have taken one" {
   var timers = overlapping()
   timers.set("c", Schedule { due: start + 25s })
-  expect wake_when_told(edit timers) == (15s, "a", ["a", "b"])
-  expect wake_when_told(edit timers) == (25s, "c", ["c"])
+  expect wake_when_told(edit timers) == [
+    Woken { at: 15s, forced_by: "a", fired: ["a", "b"], saved: 1 },
+    Woken { at: 25s, forced_by: "c", fired: ["c"] },
+  ]
 }
 
 test "a wakeup doesn't wait for a window that opens after the last safe moment" {
@@ -161,32 +159,33 @@ test "a wakeup waits for no other timer while any waking timer repeats" {
 test "a yearly timer turns one wakeup for 1,000 one-time timers into 1,000" {
   (has_yearly, wakeups) = each((false, 1), (true, 1000))
   year = 24h * 365
-  var timers = Scheduler<Int>.new(is_punctual: true), fired = 0
-  for key in 1..=1000 {
-    timers.set(key, Schedule { due: start + 1s * key, late: 1h })
+  var timers = Scheduler<Text>.new(is_punctual: true)
+  for second in 1..=1000 {
+    timers.set("{second}", Schedule { due: start + 1s * second, late: 1h })
   }
 
-  if has_yearly { timers.set(0, Schedule { due: start + year, period: year }) }
-  while timers.next_wakeup() is some(alarm) and alarm.at < start + year {
-    fired += timers.wake(alarm.at).fired.size
+  if has_yearly {
+    timers.set("yearly", Schedule { due: start + year, period: year })
   }
 
-  expect fired == 1000 and timers.totals.wakeups == wakeups
+  woken = wake_when_told(edit timers, until: start + year - 1us)
+  expect woken.sum(wakeup => wakeup.fired.size) == 1000 and timers.totals.wakeups == wakeups
 }
 
 test "a poll is on time, even if an upload opens just after it's due" {
   var timers = polling(is_punctual: true)
   timers.set("upload", Schedule { due: start + 11m, late: 5m })
-  expect wake_when_told(edit timers) == (10m, "poll", ["poll"])
-  expect wake_when_told(edit timers) == (11m, "upload", ["upload"])
+  expect wake_when_told(edit timers, until: start + 11m) == [
+    Woken { at: 10m, forced_by: "poll", fired: ["poll"] },
+    Woken { at: 11m, forced_by: "upload", fired: ["upload"] },
+  ]
 }
 
 test "the widest window is woken for when it's due, at either end of time" {
-  longest = 1us * (1 << 60)
-  due = each(start - longest, start, start + longest)
+  due = each(first_moment, start, last_moment)
   var timers = Scheduler<Text>.new(is_punctual: true)
   timers.set("a", Schedule { due, early: longest, late: longest })
-  expect wake_when_told(edit timers) == (due - start, "a", ["a"])
+  expect wake_when_told(edit timers) == [Woken { at: due - start, forced_by: "a", fired: ["a"] }]
 }
 
 test "setting a timer can make the wakeup later, and canceling it can make it sooner" {
