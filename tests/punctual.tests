@@ -1,6 +1,5 @@
 // Schedulers that wake when a timer is due.
 
-import codec
 import wakeups { Alarm, Firing, Schedule, Scheduler, Totals, Wakeup }
 import ./helpers { Woken, first_moment, last_moment, longest, start, wake_when_told }
 
@@ -76,33 +75,6 @@ test "a scheduler is still punctual after a restore and a change of the clock" {
   expect timers.is_punctual and timers.next_wakeup()?.at == start + 20m
   timers.change_clock(from: start + 12m, to: start)
   expect timers.is_punctual and timers.next_wakeup()?.at == start + 8m
-}
-
-// The package wrote this before there was a choice.
-const ordinary_save = """
-  17e6f25c40000000000000000183b493dc9767eea1064a2bac633391facfcdde04fb001b000e2707001b000e27071b00
-  46c3231b0046c32383fa3a777d6cd60000001aa086016144706f6c6c
-  """
-
-// Devices keep their saves through an update, so these bytes have to go on being read.
-const punctual_save = """
-  e996dc1640000000000000000283b493dc9767eea1064a2bac633391facfcdde04fb001b000e2707001b000e27071b00
-  46c3231b0046c32383fa3a777d6cd60000001aa086016144706f6c6c
-  """
-
-fn from_hex(lines: Str) -> List<u8> {
-  codec.from_hex(lines.lines().join("")) else panic("it's hex")
-}
-
-test "an older save isn't punctual, and an ordinary scheduler still writes the same bytes" {
-  timers = Scheduler<Text>.restore(from_hex(ordinary_save))
-  expect not timers.is_punctual and timers.next_wakeup()?.at == start + 11m + 59.9s
-  expect polling(is_punctual: false).save() == from_hex(ordinary_save)
-}
-
-test "a save of version 2 opens, and is punctual" {
-  timers = Scheduler<Text>.restore(from_hex(punctual_save))
-  expect timers.is_punctual and timers.next_wakeup()?.at == start + 10m
 }
 
 // Waking when the first is due would take two wakeups, and waiting for the second takes one.

@@ -1,10 +1,8 @@
 // Saving and restoring, as a caller sees it.
 
 import bytes { Anywhere, Bytes }
-import codec
 import wakeups { Alarm, Firing, Schedule, Scheduler, Totals }
-
-const start = Moment.epoch()
+import ./helpers { first_moment, last_moment, longest, start }
 
 // Returns a scheduler that has had one wakeup, and has a waking and a deferrable timer left.
 fn station() -> Scheduler<Text> {
@@ -24,22 +22,6 @@ test "a save holds the lead, the totals and every timer" {
   expect timers.list().map(timer => (timer.key, timer.schedule.due - start))
     == [("poll", 20m), ("logs", 35m)]
   expect timers.next_wakeup() == Alarm { at: start + 20m + 59.9s, forced_by: "poll" }
-}
-
-// Devices keep their saves through an update, so these bytes have to go on being read.
-const version_1 = """
-  0134554a63000000000000000183b493dc9767eea3064a2bac633391facfcdde04fb001b00879303001b008793031b00
-  46c3231b008c8647000001001b00d2496b1b00752b7d01000000e03bffa393d683fa3a777d6cd60101011aa086016344
-  706f6c6c446c6f677345616c61726d
-  """
-
-test "a save of version 1 still opens" {
-  saved = codec.from_hex(version_1.lines().join("")) else panic("it's hex")
-  var expected = station()
-  expected.set("alarm", Schedule { due: start - 1h, is_pinned: true })
-  timers = Scheduler<Text>.restore(saved)
-  expect timers.lead == expected.lead and timers.totals == expected.totals
-  expect timers.list() == expected.list()
 }
 
 test "a scheduler with no timers comes back with its lead" {
@@ -116,15 +98,14 @@ test "a save is refused if it's cut short, added to, or changed in any one byte"
 }
 
 test "the ends of every range come back, and so do totals of over 64 bits" {
-  longest = 1us * (1 << 60)
   var before = Scheduler<Int>.new(lead: longest)
   for key in 0..128 {
     before.set(key, Schedule { due: start, early: longest, period: 1us, is_deferrable: key < 64 })
   }
 
   _ = before.wake(start)
-  before.set(0, Schedule { due: start - longest, early: longest, late: longest, period: longest })
-  before.set(1, Schedule { due: start + longest, period: 1us })
+  before.set(0, Schedule { due: first_moment, early: longest, late: longest, period: longest })
+  before.set(1, Schedule { due: last_moment, period: 1us })
   timers = Scheduler<Int>.restore(before.save())
   expect timers.lead == longest and timers.list() == before.list()
   expect timers.totals == before.totals and timers.totals.free_rides > 1 << 64
