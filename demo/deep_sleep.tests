@@ -83,16 +83,15 @@ test "on learning the real time, the heartbeat keeps its time left, and the alar
   expect device.sleep_and_wake().0 == 3m and device.now(0s) == seven + 4m
 }
 
-test "an overdue timer doesn't delay the others" {
-  (overdue, timeout) = (Job.send_logs, Job.alarm)
+test "an overdue alarm doesn't delay the heartbeat" {
   var device = Device { timers: Scheduler.new(), started_at: Moment.epoch() + 8h }
-  device.timers.set(overdue, Schedule { due: Moment.epoch() + 1h })
-  device.timers.set(timeout, Schedule { due: Moment.epoch() + 8h + 30m })
+  device.timers.set(:alarm, Schedule { due: Moment.epoch() + 1h })
+  device.timers.set(:heartbeat, Schedule { due: Moment.epoch() + 8h + 30m })
   (slept, wakeup) = device.sleep_and_wake()
   expect slept == 0s
-  expect device.time_left(timeout) == 30m
+  expect device.time_left(:heartbeat) == 30m
   due = device.now(0s) - 7h
-  expect wakeup.fired == [Firing { key: overdue, due, occurrences: 1, missed: 1 }]
+  expect wakeup.fired == [Firing { key: Job.alarm, due, occurrences: 1, missed: 1 }]
 }
 
 test "a slow write shortens the sleep, or keeps the device awake" {

@@ -51,7 +51,7 @@ fn run_staggered_punctually() {
   }
 }
 
-fn sleep_deeply() {
+fn restore_and_set_clock_back() {
   saved = set_in_groups(1, lead: 1s).save()
   var timers = Scheduler<Int>.restore(saved)
   timers.change_clock(from: Moment.epoch() + 1h, to: Moment.epoch())
@@ -70,5 +70,5 @@ fn main() {
   run_in_groups(1, lead: 1s, is_punctual: true)
   run_staggered_punctually()
 
-  sleep_deeply()
+  restore_and_set_clock_back()
 }

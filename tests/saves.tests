@@ -61,7 +61,7 @@ test "going back an hour doesn't silence a heartbeat, or repeat a pinned alarm" 
   expect wakeups == 24
 }
 
-test "a device carries on after it loses its memory and its clock" {
+test "restored timers that are due or overdue stay that way when the clock is set back" {
   var before = Scheduler<Text>.new()
   before.set("heartbeat", Schedule { due: start + 8h + 5m, early: 1m, period: 5m })
   before.set("logs", Schedule { due: start + 8h + 2m, is_deferrable: true })
