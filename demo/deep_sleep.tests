@@ -1,5 +1,6 @@
 import system { FakeLog, FakeStdout }
-import wakeups { Alarm, Firing, Period, Totals, Wakeup }
+import wakeups { Alarm, Firing, OutOfRange, Period, Totals, Wakeup }
+import ../tests/helpers { last_moment, start }
 
 const readme: [u8] = embed "../README.md"
 const demo: [u8] = embed "deep_sleep.stet"
@@ -81,6 +82,19 @@ test "on learning the real time, the heartbeat keeps its time left, and the alar
   device.learn_time(seven + 1m, 0s)
   expect device.time_left(:heartbeat) == 3m and device.time_left(:alarm) == 23h + 59m
   expect device.sleep_and_wake().0 == 3m and device.now(0s) == seven + 4m
+}
+
+test "a device that's refused the real time keeps its own, and can learn it later" {
+  var device = Device { timers: Scheduler.new(), started_at: start }
+  device.timers.set(:heartbeat, Schedule { due: start + 5m })
+  device.timers.set(:send_logs, Schedule { due: last_moment - 1s })
+  expect device.learn_time(start + 1h, uptime: 1m) fails OutOfRange {}
+  expect "{OutOfRange {}}" == "the change of the clock would move a timer out of range"
+  expect device.now(1m) == start + 1m and device.timers.get(:heartbeat)?.due == start + 5m
+
+  device.timers.cancel(:send_logs)
+  device.learn_time(start + 1h, uptime: 1m)
+  expect device.now(1m) == start + 1h and device.timers.get(:heartbeat)?.due == start + 1h + 4m
 }
 
 test "an overdue alarm doesn't delay the heartbeat" {

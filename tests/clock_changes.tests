@@ -34,6 +34,37 @@ test "a jump past a pinned timer's windows is like a long sleep, for that timer 
   expect timers.wake(due).fired == [Firing { key: "heartbeat", due, occurrences: 1, missed: 0 }]
 }
 
+test "a jump past a pinned, deferrable timer's windows asks for no wakeup" {
+  logs = Schedule { due: start + 1h, late: 10m, period: 1h, is_deferrable: true, is_pinned: true }
+  var timers = Scheduler<Text>.new()
+  timers.set("logs", logs)
+  timers.change_clock(from: start, to: start + 3h + 5m)
+  expect timers.next_wakeup() is none
+  expect timers.wake(start + 3h + 5m) == Wakeup<Text> {
+    forced_by: none,
+    fired: [Firing { key: "logs", due: start + 1h, occurrences: 3, missed: 2 }],
+    saved: 0,
+  }
+
+  expect timers.totals == Totals { wakeups: 0, saved: 0, free_rides: 3 }
+  expect timers.get("logs")?.due == start + 4h
+}
+
+test "a wakeup on a clock that's a year fast silences a pinned alarm until it's set afresh" {
+  next_year = start + 24h * 365
+  alarm = Schedule { due: start + 7h, period: 24h, is_pinned: true }
+  var timers = Scheduler<Text>.new()
+  timers.set("alarm", alarm)
+  timers.change_clock(from: start, to: next_year)
+  expect timers.wake(next_year).fired
+    == [Firing { key: "alarm", due: start + 7h, occurrences: 365, missed: 365 }]
+
+  timers.change_clock(from: next_year, to: start)
+  expect timers.next_wakeup()?.at == next_year + 7h
+  timers.set("alarm", alarm)
+  expect timers.next_wakeup()?.at == start + 7h
+}
+
 test "a change keeps who has waited longest, and the opposite change undoes it" {
   var timers = Scheduler<Text>.new()
   timers.set("a", Schedule { due: start + 10s, late: 5s })

@@ -2,6 +2,7 @@
 // have to go on being read. Never change them.
 
 import codec
+import crc
 import wakeups { Schedule, Scheduler, Timer, Totals }
 import ./helpers { start }
 
@@ -59,4 +60,23 @@ test "an older save isn't punctual, and an ordinary scheduler still writes the s
 test "a save of version 2 opens, and is punctual" {
   timers = Scheduler<Text>.restore(from_hex(punctual_save))
   expect timers.is_punctual and timers.next_wakeup()?.at == start + 10m
+}
+
+test "a punctual scheduler still writes the same bytes, and so does one that's restored from them" {
+  saved = from_hex(punctual_save)
+  expect polling(is_punctual: true).save() == saved
+  expect Scheduler<Text>.restore(saved).save() == saved
+}
+
+test "a save of a later version is refused by its number" {
+  (checksum_size, version_at) = (4, 12)
+  var saved = from_hex(punctual_save)
+  saved[version_at] = 3
+  checked = saved[checksum_size..]
+  _ = Scheduler<Text>.restore(concat([crc.crc32(0, checked).le_bytes(), checked])) catch refusal {
+    expect "{refusal}" == "the saved timers have the unknown format version 3"
+    return
+  }
+
+  panic("the save was accepted")
 }

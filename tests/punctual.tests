@@ -144,6 +144,40 @@ test "a yearly timer turns one wakeup for 1,000 one-time timers into 1,000" {
   expect woken.sum(wakeup => wakeup.fired.size) == 1000 and timers.totals.wakeups == wakeups
 }
 
+test "repeating timers that always share a wakeup can share none on a punctual scheduler" {
+  (is_punctual, wakeups, saved) = each((false, 144, 288), (true, 432, 0))
+  var timers = Scheduler<Text>.new(is_punctual: is_punctual)
+  for due in [1m, 2m, 3m] {
+    timers.set("{due}", Schedule { due: start + due, late: 5m, period: 10m })
+  }
+
+  _ = wake_when_told(edit timers, until: start + 24h)
+  expect timers.totals == Totals { wakeups, saved }
+}
+
+test "the wait for one-time timers begins once the last repeating timer has ended" {
+  var timers = Scheduler<Text>.new(is_punctual: true)
+  timers.set("poll", Schedule { due: last_moment - 100s, period: 1h })
+  timers.set("a", Schedule { due: last_moment - 50s, late: 10s })
+  timers.set("b", Schedule { due: last_moment - 45s, late: 10s })
+  expect wake_when_told(edit timers) == [
+    Woken { at: last_moment - 100s - start, forced_by: "poll", fired: ["poll"] },
+    Woken { at: last_moment - 45s - start, forced_by: "a", fired: ["a", "b"], saved: 1 },
+  ]
+
+  expect timers.list().is_empty()
+}
+
+test "a change of the clock can bring a pinned timer close enough to wait for" {
+  var timers = Scheduler<Text>.new(is_punctual: true)
+  timers.set("a", Schedule { due: start + 10s, late: 10s })
+  timers.set("b", Schedule { due: start + 75s, late: 10s, is_pinned: true })
+  expect timers.next_wakeup() == Alarm { at: start + 10s, forced_by: "a" }
+  timers.change_clock(from: start, to: start + 60s)
+  expect wake_when_told(edit timers)
+    == [Woken { at: 75s, forced_by: "a", fired: ["a", "b"], missed: 0, saved: 1 }]
+}
+
 test "a poll is on time, even if an upload opens just after it's due" {
   var timers = polling(is_punctual: true)
   timers.set("upload", Schedule { due: start + 11m, late: 5m })

@@ -42,6 +42,18 @@ test "restored timers keep their order, and have waited longer than one that's s
   expect wakeup.fired.map(firing => firing.key) == ["c", "a", "b", "d"]
 }
 
+test "restored timers whose last safe moments tie go by their closings, and then by the longest wait" {
+  var before = Scheduler<Text>.new(lead: 10s)
+  before.set("a", Schedule { due: start, late: 30s })
+  before.set("b", Schedule { due: start + 20s, late: 3s })
+  for key in ["c", "d"] { before.set(key, Schedule { due: start + 20s, late: 1s }) }
+  var timers = Scheduler<Text>.restore(before.save())
+  for key in ["c", "d", "b", "a"] {
+    expect timers.next_wakeup() == Alarm<Text> { at: start + 20s, forced_by: key }
+    timers.cancel(key)
+  }
+}
+
 test "going back an hour doesn't silence a heartbeat, or repeat a pinned alarm" {
   var before = Scheduler<Text>.new()
   before.set("heartbeat", Schedule { due: start + 2h + 5m, early: 1m, period: 5m })
