@@ -2,6 +2,7 @@
 
 import bytes { Bytes }
 import ./envelope
+import ./tests/helpers { first_moment, last_moment, longest }
 import ./wakeups { Schedule, Scheduler }
 
 // These are written as a save's own records are, but can hold any numbers.
@@ -38,11 +39,11 @@ test "an impossible schedule is refused" {
   schedule = each(
     RawSchedule { early: -1 },
     RawSchedule { late: -1 },
-    RawSchedule { late: (1 << 60) + 1 },
+    RawSchedule { late: longest.micros() + 1 },
     RawSchedule { period: 0 },
     RawSchedule { period: -1 },
-    RawSchedule { due: (1 << 59) + 1 },
-    RawSchedule { due: -(1 << 59) - 1 },
+    RawSchedule { due: last_moment.micros() + 1 },
+    RawSchedule { due: first_moment.micros() - 1 },
   )
 
   expect RawSave { schedules: [schedule] }.restore([7]) fails :invalid
@@ -80,7 +81,7 @@ test "a total is refused if it's negative, or more than any device could count" 
 
 fn expect_to_work(take timers: Scheduler<Int>) {
   keys = timers.list().map(timer => timer.key)
-  expect timers.wake(Moment.epoch() + 1us * (1 << 59)).fired.map(firing => firing.key) == keys
+  expect timers.wake(last_moment).fired.map(firing => firing.key) == keys
   expect timers.list().is_empty() and timers.next_wakeup() is none
 }
 

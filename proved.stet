@@ -2,6 +2,7 @@
 // proof.
 
 import ./envelope
+import ./schedule as schedules { last_moment }
 import ./wakeups { Alarm, Firing, Schedule, Scheduler, Tolerance }
 
 // Wakes whenever it's told to until no waking timer is left, and returns the number of wakeups. For
@@ -42,7 +43,7 @@ pub fn count_wakeups(edit timers: Scheduler<Int>, rival: [Moment]) -> Int {
 
 // Each wakeup is later than the one before, and there's a last Moment.
 spec fn time_left(timers: Scheduler<Int>) -> Int {
-  if timers.next_wakeup() is some(alarm) { (1 << 59) - alarm.at.micros() + 1 } else { 0 }
+  if timers.next_wakeup() is some(alarm) { last_moment.micros() - alarm.at.micros() + 1 } else { 0 }
 }
 
 spec fn is_safe_for_every_timer(times: [Moment], timers: Scheduler<Int>) -> Bool {
@@ -185,7 +186,7 @@ pub fn run_steps(
           set_too_late.swap_remove(key)
         }
 
-        if schedule.due.micros() + schedule.late.micros() >= 1 << 59 {
+        if schedule.due + schedule.late == last_moment {
           open_to_the_end.add(key)
         } else {
           open_to_the_end.swap_remove(key)
@@ -260,7 +261,7 @@ fn is_too_late(schedule: Schedule, now: Moment, delay: Tolerance) -> Bool {
 
 // A change forward to `now` leaves the timer where it is, with less than the delay to spare.
 fn is_overtaken(schedule: Schedule, now: Moment, delay: Tolerance) -> Bool {
-  (schedule.is_pinned or schedule.due.micros() == 1 << 59) and is_too_late(schedule, now, delay)
+  (schedule.is_pinned or schedule.due == last_moment) and is_too_late(schedule, now, delay)
 }
 
 spec fn all_can_wait(
@@ -280,7 +281,7 @@ spec fn all_can_wait(
 spec fn never_close(timers: Scheduler<Int>, keys: Set<Int>) -> Bool {
   every key: Int {
     if keys.has(key) and timers.get(key) is some(schedule) {
-      schedule.due.micros() + schedule.late.micros() >= 1 << 59
+      schedule.due + schedule.late == last_moment
     }
   }
 }
@@ -369,7 +370,7 @@ pub fn count_through_changes(
         }
       }
       :change_clock(from, to) => {
-        is_due_last = timers.get(key)?.due.micros() == 1 << 59
+        is_due_last = timers.get(key)?.due == last_moment
         timers.change_clock(from, to) catch _ { continue }
         if not is_due_last { jumps += (to - from).micros() }
       }

@@ -1,6 +1,6 @@
 // These show that the laws in proved.stet are about runs in which something happens.
 
-const start = Moment.epoch()
+import ./tests/helpers { start }
 
 test "a slow device hits a window that's as long as its lead, whenever another one opens" {
   var timers = Scheduler<Int>.new(lead: 10s)
@@ -49,17 +49,16 @@ test "a timer that's set too late is excused until the next wakeup, which comes 
 }
 
 test "a window that reaches the last Moment isn't missed, even if it's set too late for the delay" {
-  end = start + 1us * (1 << 59)
   steps: List<Step> = [
-    :set(0, Schedule { due: end - 1m, late: each(1m, 1h) }),
-    :set(1, Schedule { due: end - 1m, late: 1m - 1us }),
-    :sleep_until(end),
+    :set(0, Schedule { due: last_moment - 1m, late: each(1m, 1h) }),
+    :set(1, Schedule { due: last_moment - 1m, late: 1m - 1us }),
+    :sleep_until(last_moment),
   ]
 
   is_punctual = each(false, true)
-  expect run_steps(10s, 10s, end - 1s, steps[..2], is_punctual).set_too_late.has(1)
-  run = run_steps(10s, 10s, end - 1s, steps, is_punctual)
-  expect run.now == end and run.timers.list().is_empty()
+  expect run_steps(10s, 10s, last_moment - 1s, steps[..2], is_punctual).set_too_late.has(1)
+  run = run_steps(10s, 10s, last_moment - 1s, steps, is_punctual)
+  expect run.now == last_moment and run.timers.list().is_empty()
   expect run.open_to_the_end.keys() == [0] and run.misses_at_the_end == 0
 }
 

@@ -1,7 +1,12 @@
 // When one timer may fire.
 
-// The last Moment that there is. Adding to a Moment stops there, so repeating timers end there too.
-const end_of_time = Moment.epoch() + 1us * (1 << 59)
+// The ends of a Moment's range, about 18,000 years on each side of 1970. Arithmetic on a Moment
+// stops at them, so a timer that's due "never" is due at the last, and repeating timers end there.
+pub const last_moment = Moment.epoch() + 1us * (1 << 59)
+pub const first_moment = Moment.epoch() - (last_moment - Moment.epoch())
+
+// Code and claims both use these, so they're checked against the type itself.
+claim every moment: Moment { first_moment <= moment <= last_moment }
 
 pub type Tolerance = Duration where it >= 0s
 pub type Period = Duration where it > 0s
@@ -65,7 +70,7 @@ fn Schedule.due_by(self, micros: Int) -> Count {
 
   if micros < @due.micros() { return 0 }
   period = @period else return 1
-  elapsed = min(micros, end_of_time.micros()) - @due.micros()
+  elapsed = min(micros, last_moment.micros()) - @due.micros()
   elapsed / period.micros() + 1
 }
 
@@ -90,14 +95,14 @@ pub fn Schedule.remaining_after(self, now: Moment) -> Schedule? {
 // Returns the schedule on a clock that has jumped forward by `jump`, or back if that's negative.
 // It's none if the due time would be outside a Moment's range.
 pub fn Schedule.after_jump(self, jump: Duration) -> Schedule? {
-  if @is_pinned or @due == end_of_time { return self }
+  if @is_pinned or @due == last_moment { return self }
   due = try Moment.checked_from_micros(@due.micros() + jump.micros())
   Schedule { ..self, due }
 }
 
 // No change of the clock moves it: it's pinned, or next due at the last Moment, which means
 // "never".
-pub spec fn Schedule.stays_put(self) -> Bool { @is_pinned or @due.micros() == 1 << 59 }
+pub spec fn Schedule.stays_put(self) -> Bool { @is_pinned or @due == last_moment }
 
 // The latest time to ask for a wakeup, on a device that can take `lead` to wake.
 pub spec fn Schedule.last_safe_moment(self, lead: Tolerance) -> Moment {
@@ -111,7 +116,7 @@ pub spec fn Schedule.due_micros(self, n: Int) -> Int {
 }
 
 pub spec fn Schedule.has_occurrence(self, n: Int) -> Bool {
-  n == 0 or (n > 0 and @period is not none and @due_micros(n) <= 1 << 59)
+  n == 0 or (n > 0 and @period is not none and @due_micros(n) <= last_moment.micros())
 }
 
 pub spec fn Schedule.has_opened(self, n: Int, now: Moment) -> Bool {

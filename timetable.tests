@@ -1,4 +1,4 @@
-const start = Moment.epoch()
+import ./tests/helpers { start }
 
 test "windows are found by their ends, and not by their due times" {
   var timetable = Timetable<Text>.new(lead: 0s)

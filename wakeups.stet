@@ -9,7 +9,7 @@ must only panic explicitly
 
 import bytes { Anywhere, Bytes }
 import ./envelope
-import ./schedule as schedules
+import ./schedule as schedules { first_moment, last_moment }
 import ./timetable as timetables { Timetable }
 
 pub type Schedule = schedules.Schedule
@@ -361,18 +361,17 @@ pub fn Scheduler.change_clock(edit self, from: Moment, to: Moment) fails OutOfRa
   claim fails == any key: K {
     (old self).get(key) is some(schedule)
       and not schedule.stays_put()
-      and not (-(1 << 59) <= schedule.due.micros() + to.micros() - from.micros() <= 1 << 59)
+      and not is_in_range(schedule.due.micros() + to.micros() - from.micros())
   }
 
   claim if fails { identical(self, old self) }
 
-  // A clock can always be corrected, if it and each timer that will ever be due are within 4,500
-  // years of 1970.
-  claim if fails and from.micros().abs() <= 1 << 57 and to.micros().abs() <= 1 << 57 {
+  // A clock can always be corrected, if it and each timer that will ever be due are near 1970.
+  claim if fails and is_near_1970(from) and is_near_1970(to) {
     any key: K {
       (old self).get(key) is some(schedule)
-        and schedule.due.micros().abs() > 1 << 57
-        and schedule.due < schedule.due + 1us
+        and schedule.due != last_moment
+        and not is_near_1970(schedule.due)
     }
   }
 
@@ -509,3 +508,8 @@ pub spec fn Scheduler.waking_hits(self, firing: Firing<K>) -> Int {
 spec fn Scheduler.free_rides(self, firing: Firing<K>) -> Int {
   if @get_waking(firing.key) is none { firing.occurrences } else { 0 }
 }
+
+spec fn is_in_range(micros: Int) -> Bool { first_moment.micros() <= micros <= last_moment.micros() }
+
+// This allows about 4,500 years on each side.
+spec fn is_near_1970(moment: Moment) -> Bool { moment.micros().abs() <= last_moment.micros() / 4 }

@@ -1,4 +1,4 @@
-import ./tests/helpers { Woken, first_moment, last_moment, longest, start, wake_when_told }
+import ./tests/helpers { Woken, longest, start, wake_when_told }
 
 // Returns a one-time schedule whose window has these ends.
 fn window(opens: Duration, closes: Duration) -> Schedule {
@@ -251,7 +251,7 @@ test "savings can add up to more than 64 bits" {
     timers.set(key, Schedule { due: start, early: longest, period: 1us })
   }
 
-  expect timers.wake(start).saved == i128((1 << 59) + 1) * 64 - 1
+  expect timers.wake(start).saved == i128(last_moment.micros() + 1) * 64 - 1
 }
 
 test "a lead lets a slow device wake inside the window" {

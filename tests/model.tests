@@ -34,7 +34,8 @@ data Pending { name: Int, setting: Setting, origin: Int, times_fired: Int = 0, j
 // The timer that has waited longest is first.
 data Model { is_punctual: Bool, timers: List<Pending> = [], totals: Totals = Totals {} }
 
-const last_time = 1 << 59
+// The model counts this in microseconds, as it does every time.
+const last_moment = 1 << 59
 
 fn moment(tick: Int) -> Moment { Moment.epoch() + 1us * tick }
 
@@ -44,12 +45,12 @@ fn Pending.due(self) -> Int {
 
 fn Pending.opens(self) -> Int { @due() - @setting.early }
 
-fn Pending.closes(self) -> Int { min(@due() + @setting.late, last_time) }
+fn Pending.closes(self) -> Int { min(@due() + @setting.late, last_moment) }
 
 fn Pending.last_safe(self, lead: Int) -> Int { max(@closes() - lead, @opens()) }
 
 fn Pending.is_finished(self) -> Bool {
-  (@setting.period == 0 and @times_fired > 0) or @due() > last_time
+  (@setting.period == 0 and @times_fired > 0) or @due() > last_moment
 }
 
 fn Pending.schedule(self) -> Schedule {
@@ -120,10 +121,10 @@ fn Model.wake(edit self, lead: Int, now: Int) -> Wakeup<Int> {
 fn Model.change_clock(edit self, jump: Int) -> Bool {
   var moved = copy @timers
   for edit timer in moved {
-    if not timer.setting.is_pinned and timer.due() != last_time { timer.jumps += jump }
+    if not timer.setting.is_pinned and timer.due() != last_moment { timer.jumps += jump }
   }
 
-  if moved.any(timer => timer.due().abs() > last_time) { return false }
+  if moved.any(timer => timer.due().abs() > last_moment) { return false }
   @timers = moved
   true
 }
@@ -188,10 +189,10 @@ test "it agrees with the model" (lead: Span, steps: List<Step>) {
   compare_with_model(lead, steps, is_punctual: each(false, true))
 }
 
-// The highest tick is the last time, so timers are set for it, repeat onto it and are moved onto
+// The highest tick is the last Moment, so timers are set for it, repeat onto it and are moved onto
 // it.
-test "it agrees with the model at the end of time" (lead: Span, steps: List<Step>) {
-  compare_with_model(lead, steps, is_punctual: each(false, true), origin: last_time - 30)
+test "it agrees with the model at the last Moment" (lead: Span, steps: List<Step>) {
+  compare_with_model(lead, steps, is_punctual: each(false, true), origin: last_moment - 30)
 }
 
 // Random steps seldom make two repeating timers tie after they've fired, so this tries every pair
