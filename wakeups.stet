@@ -2,13 +2,15 @@
 //
 // Set timers on a Scheduler, sleep until its `next_wakeup`, and call `wake` to get the timers that
 // fire. It never reads a clock or sleeps, so it works with any clock and any way of sleeping.
+//
+// This file has the scheduling. Saving and restoring are in saving.stet.
 
 pub module
 
+part saving
+
 must only panic explicitly
 
-import bytes { Anywhere, Bytes }
-import ./envelope
 import ./schedule as schedules { first_moment, last_moment }
 import ./timetable as timetables { Timetable }
 
@@ -21,6 +23,8 @@ pub type Timer<K: Owned> = timetables.Timer<K>
 // A set of timers. Each has a key of the caller's choosing, such as a name or a case of a variant.
 pub type Scheduler<K: Key + Copy + Owned> {
   timetable: Timetable<K>,
+  // The timetable indexes its timers by the lead, and keeps a copy so that it can claim that
+  // they're in order. This one is for callers, who can't see the timetable.
   pub readonly lead: Tolerance,
   pub readonly is_punctual: Bool = false,
   pub readonly totals: Totals = Totals {},
@@ -69,39 +73,6 @@ pub data OutOfRange {}
 
 OutOfRange is Shown {
   fn text(self) -> LogLine { "the change of the clock would move a timer out of range" }
-}
-
-// A save is an envelope that holds one of these versions, and then the bytes of a Save and of its
-// Keys. Only a punctual scheduler's has the second, so a build that doesn't know the choice refuses
-// that by its version, and can still read any other.
-const ordinary_version: u8 = 1
-const punctual_version: u8 = 2
-
-// The timer that has waited longest is first, which is all that it takes to decide ties.
-data Save is Bytes { lead: Tolerance, totals: Totals, schedules: List<Schedule> }
-
-// The key of each schedule. These aren't in the Save, since `stet add` can't prove the guards that
-// a record's bytes leave in a generic function. This line spares a caller's variant one of its own.
-type Keys<K: Owned> = distinct List<K>
-
-Keys<K: Owned + Bytes<For>> is Bytes
-
-// Why some bytes couldn't be restored.
-pub type BadSave =
-  // They're empty, or were cut short, added to or changed.
-  | damaged
-  | unknown_version(u8)
-  // They're intact, but hold an impossible value, or a key that's repeated or isn't of this type.
-  | invalid
-
-BadSave is Shown {
-  fn text(self) -> LogLine {
-    match self {
-      :damaged => "the saved timers are damaged"
-      :unknown_version(version) => "the saved timers have the unknown format version {version}"
-      :invalid => "the saved timers have an impossible value, or keys of another type"
-    }
-  }
 }
 
 // A real device wakes a little after it's told to, so give it a `lead` that covers the delay. Each
@@ -405,63 +376,6 @@ pub fn Scheduler.change_clock(edit self, from: Moment, to: Moment) fails OutOfRa
   }
 
   @timetable = Timetable.of(@lead, timers)
-}
-
-// Returns bytes from which `restore` can make this scheduler again, in a later run. It only fails
-// if the keys' type contains itself, and a key is nested too deeply to be read back. Each key has
-// to be one that the restoring build knows, and to read back equal (see "Saved keys" in README.md).
-pub fn Scheduler.save<K: Key + Copy + Owned + Bytes<Anywhere>>(self) -> List<u8> fails TooDeep {
-  claim if succeeds { envelope.is_intact(result) }
-
-  timers = @timetable.by_longest_wait()
-  save = Save { lead: @lead, totals: @totals, schedules: timers.map(timer => timer.schedule) }
-  version = if @is_punctual { punctual_version } else { ordinary_version }
-  var contents = [version] + save.write()
-  bytes.encode_deep_to(Keys<K>(timers.map(timer => timer.key)), edit contents)
-  envelope.wrap(contents)
-}
-
-// Makes a scheduler that answers exactly as the saved one would have. Nothing fires or moves. If
-// the clock has restarted since, go on passing in the times that the old one would read, as
-// README.md shows, since pinned timers wouldn't follow a `change_clock`.
-pub fn Scheduler.restore<K: Key + Copy + Owned + Bytes<Anywhere>>(saved: [u8]) -> Scheduler<K>
-    fails BadSave {
-  claim if not envelope.is_intact(saved) { fails :damaged }
-  claim if succeeds {
-    result.totals.wakeups >= 0 and result.totals.saved >= 0 and result.totals.free_rides >= 0
-  }
-
-  contents = envelope.unwrap(saved) else fail :damaged
-  version = contents.first() else fail :invalid
-  is_punctual = version == punctual_version
-  if version != ordinary_version and not is_punctual { fail :unknown_version(version) }
-
-  var offset = 1
-  save = Save.read(contents, edit offset) else fail :invalid
-  keys = bytes.try_decode_at<Keys<K>>(contents, edit offset)?.value else fail :invalid
-  if offset != contents.size or keys.size != save.schedules.size { fail :invalid }
-
-  timers = List.filled_by(keys.size, at => Timer { key: keys[at], schedule: save.schedules[at] })
-  timetable = Timetable.of(save.lead, timers)
-  has_repeated_key = timetable.size() != timers.size
-  if has_repeated_key { fail :invalid }
-  Scheduler { timetable, lead: save.lead, is_punctual, totals: save.totals }
-}
-
-fn Save.write(self) -> List<u8> { bytes.encode(self) }
-
-fn Save.read(contents: [u8], edit offset: Int) -> Save? {
-  claim never panics
-
-  // This refuses a time, a tolerance or a period that's outside its type.
-  save = try bytes.try_decode_at<Save>(contents, edit offset)
-  if save.totals.are_possible() { save } else { none }
-}
-
-// Filling half of a counter would take over a century, at a firing each nanosecond. One that was
-// restored nearly full would make `wake` panic.
-fn Totals.are_possible(self) -> Bool {
-  0 <= @wakeups < 1 << 62 and 0 <= @saved < 1 << 126 and 0 <= @free_rides < 1 << 126
 }
 
 pub spec fn Scheduler.get_waking(self, key: K) -> Schedule? { @timetable.get_waking(key) }
