@@ -1,26 +1,38 @@
 // The timers that are set, indexed by when their windows open and close.
 
-import sorted { SortedMap }
+import sorted { Entry, SortedMap }
 import ./schedule { Schedule, Tolerance }
 
 // A timer that's set, with its schedule from the next occurrence on.
 pub data Timer<K: Owned> { key: K, schedule: Schedule }
 
-// The serial number orders timers whose times tie, so that callers' keys needn't have an order.
+// Each `put` gives out the next serial number, so the timer that has waited longest has the lowest.
+// That orders timers whose times tie, and callers' keys needn't have an order.
 type Row { schedule: Schedule, serial: Int }
 
-type Index<K> = SortedMap<(Moment, Int), K>
+// The indexes are sorted by these two, which are ordered by their fields, from first to last.
+//
+// An Edge is a window's opening or its closing. A type for each would build the sorted map's code
+// twice, which is larger and about 1% slower.
+data Edge is Ordered { at: Moment, serial: Int }
+data Window is Ordered { opens: Moment, closes: Moment, serial: Int }
+
+type Openings<K> = SortedMap<Edge, K>
+type Closings<K> = SortedMap<Edge, K>
 
 pub type Timetable<K: Key + Copy + Owned> {
   pub readonly lead: Tolerance,
   rows: Map<K, Row>,
-  waking_openings: Index<K>,
-  // Each waking timer is also in one of these two, by whether its window is shorter than the lead.
-  // That puts both in order of last safe moments, and then of closings. One index with all of that
-  // and the key would have larger entries, which makes setting and canceling 5 to 10% slower.
-  long_windows: Index<K>,
-  short_windows: SortedMap<(Moment, Moment, Int), ()>,
-  deferrable_openings: Index<K>,
+  waking_openings: Openings<K>,
+  // Each waking timer is also in one of these two. A window that's at least as long as the lead has
+  // its last safe moment the lead before it closes, and a shorter one has it as it opens. So both
+  // are in order of last safe moments, and then of closings.
+  //
+  // To keep its entries small, the second leaves the key to `waking_openings`. One index with all
+  // of that and the key would make setting and canceling 5 to 10% slower.
+  long_windows: Closings<K>,
+  short_windows: SortedMap<Window, ()>,
+  deferrable_openings: Openings<K>,
   next_serial: Int = 0,
   // How many of the waking timers repeat.
   repeating_count: Int = 0,
@@ -59,7 +71,7 @@ pub type Timetable<K: Key + Copy + Owned> {
       and not row.is_short(@lead)
   }
   claim every entry in @short_windows.entries() {
-    @waking_openings.get((entry.key.0, entry.key.2)) is some(key)
+    @waking_openings.get(entry.key.opening()) is some(key)
       and @rows.get(key) is some(row)
       and row.window() == entry.key
       and row.is_short(@lead)
@@ -211,18 +223,20 @@ pub fn Timetable.most_urgent(self) -> (K, Moment)? {
   claim if result is none { @count_waking() == 0 }
 
   long = @long_windows.first()
-  if @short_windows.first() is some(short) {
-    (opens, _, serial) = short.key
-
-    // In a tie, the short window closes first.
-    if long is not some(entry) or opens <= entry.key.0 - @lead {
-      key = @waking_openings.get((opens, serial)) else panic("a waking timer has an opening")
-      return (key, opens)
+  if @short_windows.first() is some(Entry { key: short, .. }) {
+    // The short window wins a tie because it closes first. It closes less than the lead after their
+    // last safe moment, and the long one closes exactly the lead after it.
+    if long is not some(Entry { key: closing, .. }) or short.opens <= closing.at - @lead {
+      return (@key_of(short), short.opens)
     }
   }
 
-  entry = try long
-  (entry.value, entry.key.0 - @lead)
+  Entry { key: closing, value: key } = try long
+  (key, closing.at - @lead)
+}
+
+fn Timetable.key_of(self, window: Window) -> K {
+  @waking_openings.get(window.opening()) else panic("a waking timer has an opening")
 }
 
 // No waking timer repeats.
@@ -252,13 +266,16 @@ pub fn Timetable.last_opening_by(self, limit: Moment) -> Moment? {
     }
   }
 
-  var openings = @waking_openings.iter().at_most((limit, @next_serial)).descending()
+  // No timer has this serial number yet, so it comes after all that open at the limit.
+  end = Edge { at: limit, serial: @next_serial }
+  var openings = @waking_openings.iter().at_most(end).descending()
   spec entries = openings.entries()
   last = try openings.next()
+  opening = last.key
   prove identical(last, entries[entries.size - 1])
-  prove @get_waking(last.value)?.opens() == last.key.0
-  prove every entry in entries { entry.key.0 <= last.key.0 }
-  last.key.0
+  prove @get_waking(last.value)?.opens() == opening.at
+  prove every entry in entries { entry.key.at <= opening.at }
+  opening.at
 }
 
 // Returns a timer whose window has opened, if there is one.
@@ -271,19 +288,23 @@ pub fn Timetable.find_opened(self, now: Moment) -> K? {
     }
   }
 
-  first_by(@waking_openings, now) else first_by(@deferrable_openings, now)
+  first_opened(@waking_openings, now) else first_opened(@deferrable_openings, now)
 }
 
-fn first_by<K: Copy + Owned>(index: Index<K>, now: Moment) -> K? {
-  entry = try index.first()
-  if entry.key.0 <= now { entry.value } else { none }
+fn first_opened<K: Copy + Owned>(openings: Openings<K>, now: Moment) -> K? {
+  Entry { key: opening, value: key } = try openings.first()
+  if opening.at <= now { key } else { none }
 }
 
-fn Row.opening(self) -> (Moment, Int) { (@schedule.opens(), @serial) }
+fn Row.opening(self) -> Edge { Edge { at: @schedule.opens(), serial: @serial } }
 
-fn Row.closing(self) -> (Moment, Int) { (@schedule.closes(), @serial) }
+fn Row.closing(self) -> Edge { Edge { at: @schedule.closes(), serial: @serial } }
 
-fn Row.window(self) -> (Moment, Moment, Int) { (@schedule.opens(), @schedule.closes(), @serial) }
+fn Row.window(self) -> Window {
+  Window { opens: @schedule.opens(), closes: @schedule.closes(), serial: @serial }
+}
+
+fn Window.opening(self) -> Edge { Edge { at: @opens, serial: @serial } }
 
 fn Row.is_short(self, lead: Tolerance) -> Bool { @schedule.closes() - lead < @schedule.opens() }
 
