@@ -184,6 +184,10 @@ pub fn Timetable.put(edit self, key: K, schedule: Schedule) {
 pub fn Timetable.remove(edit self, key: K) -> Schedule? {
   claim result == (old self).get(key) and @get(key) is none
   claim every other: K { other == key or @get(other) == (old self).get(other) }
+  claim every other: K {
+    other == key or @serial_of(other) == (old self).serial_of(other)
+  }
+
   claim every now: Moment {
     @count_opened(now)
       == (old self).count_opened(now)
@@ -278,13 +282,20 @@ pub fn Timetable.last_opening_by(self, limit: Moment) -> Moment? {
   opening.at
 }
 
-// Returns a timer whose window has opened, if there is one.
+// Returns a timer whose window has opened, if there is one. `wake` takes its order of ties from
+// which one that is.
 pub fn Timetable.find_opened(self, now: Moment) -> K? {
   claim if result is some(key) {
     @get(key) is some(schedule) and schedule.has_opened(0, now)
   } else {
     every key: K {
       if @get(key) is some(schedule) { not schedule.has_opened(0, now) }
+    }
+  }
+
+  claim if result is some(key) {
+    every other: K {
+      if @get(other) is some(schedule) and schedule.has_opened(0, now) { not @wins_tie(other, key) }
     }
   }
 
@@ -312,10 +323,20 @@ fn Row.wakes_repeatedly(self) -> Bool {
   not @schedule.is_deferrable and @schedule.period is not none
 }
 
-spec fn Timetable.serial_of(self, key: K) -> Int? { @rows.get(key)?.serial }
+pub spec fn Timetable.serial_of(self, key: K) -> Int? { @rows.get(key)?.serial }
 
 pub spec fn Timetable.has_waited_longer(self, key: K, other: K) -> Bool {
   @serial_of(key) is some(first) and @serial_of(other) is some(second) and first < second
+}
+
+// Both timers are set, and the first comes before the other if they're due together. Waking timers
+// come first, then the window that opens first, and then the timer that has waited longest.
+pub spec fn Timetable.wins_tie(self, key: K, other: K) -> Bool {
+  first = @get(key) else return false
+  second = @get(other) else return false
+  if first.is_deferrable != second.is_deferrable { return second.is_deferrable }
+  if first.opens() != second.opens() { return first.opens() < second.opens() }
+  @has_waited_longer(key, other)
 }
 
 // Each timer that's set is in the list once, and nothing else is.

@@ -116,12 +116,27 @@ pub fn Scheduler.list(self) -> List<Timer<K>> {
   claim every timer in result { @get(timer.key) == timer.schedule }
   claim every key: K { @get(key) is none or result.any(timer => timer.key == key) }
   claim every at in 1..result.size { result[at - 1].schedule.due <= result[at].schedule.due }
+  claim every later in 0..result.size {
+    every earlier in 0..later { not @comes_before(result[later].key, result[earlier].key) }
+  }
 
+  // This has to agree with `wake`, so both claim the order of `comes_before`.
   var timers = @timetable.by_longest_wait()
-  timers.sort_by(
-    timer => (timer.schedule.due, timer.schedule.is_deferrable, timer.schedule.opens())
-  )
+  timers.sort_by(timer => list_order(timer.schedule))
+
+  // The sort is stable, which leaves the last ties to the longest wait.
+  prove every later in 0..timers.size {
+    every earlier in 0..later {
+      list_order(timers[earlier].schedule) != list_order(timers[later].schedule)
+        or not @has_waited_longer(timers[later].key, timers[earlier].key)
+    }
+  }
+
   timers
+}
+
+fn list_order(schedule: Schedule) -> (Moment, Bool, Moment) {
+  (schedule.due, schedule.is_deferrable, schedule.opens())
 }
 
 // Says when to wake next, or returns none if no timer needs a wakeup. If that time has passed, wake
@@ -248,6 +263,11 @@ pub fn Scheduler.wake(edit self, now: Moment) -> Wakeup<K> {
       - result.fired.count(firing => (old self).ends_waking(firing.key, now))
 
   claim every at in 1..result.fired.size { result.fired[at - 1].due <= result.fired[at].due }
+  claim every later in 0..result.fired.size {
+    every earlier in 0..later {
+      not (old self).comes_before(result.fired[later].key, result.fired[earlier].key)
+    }
+  }
 
   forced_by = @forcing_timer(now)
   var fired = List<Firing<K>>(), saved: i128 = 0
@@ -277,6 +297,20 @@ pub fn Scheduler.wake(edit self, now: Moment) -> Wakeup<K> {
     invariant @totals.free_rides
       == old @totals.free_rides + fired.sum(firing => (old self).free_rides(firing))
 
+    // The timers that are left have kept their places, and none wins a tie with one that has fired.
+    invariant every other: K {
+      if @get(other) is some(schedule) and schedule.has_opened(0, now) {
+        @timetable.serial_of(other) == (old self).timetable.serial_of(other)
+          and every firing in fired { not (old self).timetable.wins_tie(other, firing.key) }
+      }
+    }
+
+    invariant every later in 0..fired.size {
+      every earlier in 0..later {
+        not (old self).timetable.wins_tie(fired[later].key, fired[earlier].key)
+      }
+    }
+
     // This shows that the panic below can't happen.
     prove @get(key) is not none
     schedule = @timetable.remove(key) else panic("an indexed timer is in the table")
@@ -300,6 +334,10 @@ pub fn Scheduler.wake(edit self, now: Moment) -> Wakeup<K> {
 
   if forced_by is not none { @totals.wakeups += 1 }
   @totals.saved = @totals.saved.checked_add(saved) else panic("fewer than 2^127 wakeups are saved")
+
+  // This has to agree with `list`, so both claim the order of `comes_before`. The sort is stable,
+  // and `find_opened` gave out the timers in the order of ties, so their due times are all that it
+  // needs.
   fired.sort_by(firing => firing.due)
   Wakeup { forced_by, fired, saved }
 }
@@ -389,6 +427,13 @@ pub spec fn Scheduler.are_one_time(self) -> Bool {
 // Both timers are set, and the first wins any tie that's decided by the longest wait.
 pub spec fn Scheduler.has_waited_longer(self, key: K, other: K) -> Bool {
   @timetable.has_waited_longer(key, other)
+}
+
+// The order of the list, and of a wakeup's report.
+spec fn Scheduler.comes_before(self, key: K, other: K) -> Bool {
+  @get(key) is some(first)
+    and @get(other) is some(second)
+    and (first.due < second.due or (first.due == second.due and @timetable.wins_tie(key, other)))
 }
 
 pub spec fn Scheduler.count_waking(self) -> Int { @timetable.count_waking() }
