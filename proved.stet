@@ -121,9 +121,12 @@ pub fn lone_alarm(timers: Scheduler<Int>, key: Int) -> Alarm<Int>? {
   timers.next_wakeup()
 }
 
-// One thing that a caller does. A sleep ends at the given time, or when the alarm wakes the device
-// if that's sooner.
-pub type Step = set(Int, Schedule) | cancel(Int) | sleep_until(Moment) | change_clock_to(Moment)
+// One call that changes a scheduler.
+pub type Step<K: Owned> =
+  | set(K, Schedule)
+  | cancel(K)
+  | wake(Moment)
+  | change_clock(from: Moment, to: Moment)
 
 // How a run ended.
 pub data Run {
@@ -154,7 +157,7 @@ pub fn run_steps(
   lead: Tolerance,
   delay: Tolerance,
   start: Moment,
-  steps: [Step],
+  steps: [Step<Int>],
   is_punctual: Bool = false,
 ) -> Run {
   claim terminates
@@ -193,8 +196,8 @@ pub fn run_steps(
         }
       }
       :cancel(key) => timers.cancel(key)
-      :change_clock_to(to) => {
-        // If the change is refused, the device keeps its old clock.
+      :change_clock(_, to) => {
+        // The old clock reads `now`. If the change is refused, the device keeps it.
         timers.change_clock(now, to) catch _ { continue }
         if to > now {
           overtaken = timers.list().filter(timer => is_overtaken(timer.schedule, to, delay))
@@ -204,8 +207,9 @@ pub fn run_steps(
         open_to_the_end.clear()
         now = to
       }
-      :sleep_until(end) => {
-        // An alarm that has already passed means "wake at once", which takes the delay too.
+      :wake(end) => {
+        // The alarm wakes the device if that's sooner. One that has already passed means "wake at
+        // once", which takes the delay too.
         now = if timers.next_wakeup() is some(alarm) {
           min(end, max(now, alarm.at) + delay)
         } else {
@@ -312,77 +316,65 @@ spec fn wakes_with_room_in_range(timer: Schedule?, delay: Tolerance) -> Bool {
     and schedule.closes() - schedule.opens() >= delay
 }
 
-// Sets a timer, wakes at any times at all, and returns how many of its occurrences fired. Its next
-// occurrence is then due exactly that many periods after its first, with the same tolerances.
-pub fn count_occurrences(
+// What has happened to a timer since it was set.
+pub data Progress {
+  occurrences: Int = 0,
+  // How far the changes of the clock should have moved it, in microseconds.
+  moved: i128 = 0,
+}
+
+// Sets a timer, and takes any steps, at any times at all, that don't set or cancel it. It never
+// drifts, and no occurrence is lost or fires twice: it's next due one period later for each that
+// has fired, apart from the changes of the clock, and it's only gone when it has no occurrence
+// left.
+pub fn follow_timer(
   edit timers: Scheduler<Text>,
   key: Text,
   schedule: Schedule,
-  times: [Moment],
-) -> Int {
+  steps: [Step<Text>],
+) -> Progress {
   claim has_advanced(schedule, result, timers.get(key))
 
   timers.set(key, schedule)
-  var occurrences = 0
-  for now in times {
-    invariant occurrences >= 0 and has_advanced(schedule, occurrences, timers.get(key))
+  var progress = Progress {}
+  for step in steps {
+    invariant has_advanced(schedule, progress, timers.get(key))
 
-    if timers.wake(now).fired.first_where(firing => firing.key == key) is some(firing) {
-      occurrences += firing.occurrences
-    }
-  }
-
-  occurrences
-}
-
-spec fn has_advanced(first: Schedule, periods: Int, current: Schedule?) -> Bool {
-  next = current else return not first.has_occurrence(periods)
-  first.has_occurrence(periods)
-    and next.due.micros() == first.due_micros(periods)
-    and next == Schedule { ..first, due: next.due }
-}
-
-pub type Event = wake(Moment) | change_clock(Moment, Moment)
-
-// Makes the same run with any changes of the clock in it too, and also returns how far those moved
-// the clock in all, in microseconds, leaving out any that found the timer due at the last Moment.
-// An unpinned timer has moved just that far, and a pinned one not at all. So each occurrence is
-// still counted once.
-pub fn count_through_changes(
-  edit timers: Scheduler<Text>,
-  key: Text,
-  schedule: Schedule,
-  events: [Event],
-) -> (Int, i128) {
-  claim if timers.get(key) is some(next) { has_moved(schedule, result.0, result.1, next) }
-  claim if schedule.period is none { result.0 == Int(timers.get(key) is none) }
-
-  timers.set(key, schedule)
-  var occurrences = 0, jumps: i128 = 0
-  for event in events {
-    invariant if timers.get(key) is some(next) { has_moved(schedule, occurrences, jumps, next) }
-    invariant if schedule.period is none { occurrences == Int(timers.get(key) is none) }
-
-    match event {
+    match step {
+      :set(other, its_schedule) => if other != key { timers.set(other, its_schedule) }
+      :cancel(other) => if other != key { timers.cancel(other) }
       :wake(now) => {
-        if timers.wake(now).fired.first_where(firing => firing.key == key) is some(firing) {
-          occurrences += firing.occurrences
-        }
+        spec before = timers.get(key)
+        firing = timers.wake(now).fired.first_where(each => each.key == key)
+        occurrences = firing?.occurrences else 0
+        prove occurrences == (before?.opened_by(now) else 0)
+        prove timers.get(key) == before?.remaining_after(now)
+        progress.occurrences += occurrences
+        prove has_advanced(schedule, progress, timers.get(key))
       }
       :change_clock(from, to) => {
-        is_due_last = timers.get(key)?.due == last_moment
+        should_move =
+          not schedule.is_pinned and timers.get(key) is some(next) and next.due != last_moment
         timers.change_clock(from, to) catch _ { continue }
-        if not is_due_last { jumps += (to - from).micros() }
+        if should_move { progress.moved += (to - from).micros() }
       }
     }
   }
 
-  (occurrences, jumps)
+  progress
 }
 
-spec fn has_moved(first: Schedule, periods: Int, jumps: i128, next: Schedule) -> Bool {
-  next == Schedule { ..first, due: next.due }
-    and next.due.micros() == first.due_micros(periods) + if first.is_pinned { 0 } else { jumps }
+spec fn has_advanced(first: Schedule, progress: Progress, current: Schedule?) -> Bool {
+  due = first.due_micros(progress.occurrences) + progress.moved
+  if current is some(next) {
+    next.due.micros() == due
+      and next == Schedule { ..first, due: next.due }
+      and if first.period is none { progress.occurrences == 0 } else { progress.occurrences >= 0 }
+  } else if first.period is none {
+    progress.occurrences == 1
+  } else {
+    progress.occurrences > 0 and due > last_moment.micros()
+  }
 }
 
 // What a loss of power can do to a save.

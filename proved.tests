@@ -10,10 +10,10 @@ test "a slow device hits a window that's as long as its lead, whenever another o
 }
 
 test "a run only has misses if the device is slower than its lead" {
-  steps: List<Step> = [
+  steps: List<Step<Int>> = [
     :set(0, Schedule { due: start, late: 1m }),
     :set(1, Schedule { due: start + 1m, late: 1h }),
-    :sleep_until(start + 1h),
+    :wake(start + 1h),
   ]
 
   expect run_steps(10s, 10s, start, steps).misses == 0
@@ -27,32 +27,32 @@ test "the laws about punctual schedulers are about a wakeup that moves" {
   ordinary.set(0, poll)
   expect compare_alarms(punctual, ordinary) == (start + 10m, start + 12m)
   expect lone_alarm(punctual, 0)?.at == start + 10m
-  expect run_steps(0s, 0s, start, [:set(0, poll), :sleep_until(start + 1h)], is_punctual: true).now
+  expect run_steps(0s, 0s, start, [:set(0, poll), :wake(start + 1h)], is_punctual: true).now
     == start + 10m
 }
 
 test "a timer that's set too late is excused until the next wakeup, which comes at once" {
   poll = Schedule { due: start + 10m, late: 1m, period: 10m }
-  steps: List<Step> = [
+  steps: List<Step<Int>> = [
     :set(0, poll),
     :set(1, Schedule { due: start + 5m }),
     :cancel(1),
-    :sleep_until(start + 1h),
+    :wake(start + 1h),
     :set(2, Schedule { due: start }),
   ]
 
   before = run_steps(0s, 0s, start, steps)
   expect before.now == start + 11m and before.set_too_late.keys() == [2]
-  after = run_steps(0s, 0s, start, steps + [:sleep_until(start + 1h)])
+  after = run_steps(0s, 0s, start, steps + [:wake(start + 1h)])
   expect after.now == start + 11m and after.set_too_late.is_empty()
   expect after.timers.get(2) is none and after.timers.get(0)?.due == start + 20m
 }
 
 test "a window that reaches the last Moment isn't missed, even if it's set too late for the delay" {
-  steps: List<Step> = [
+  steps: List<Step<Int>> = [
     :set(0, Schedule { due: last_moment - 1m, late: each(1m, 1h) }),
     :set(1, Schedule { due: last_moment - 1m, late: 1m - 1us }),
-    :sleep_until(last_moment),
+    :wake(last_moment),
   ]
 
   is_punctual = each(false, true)
@@ -70,24 +70,25 @@ test "three waking timers in two wakeups save one, and a deferrable timer adds n
 }
 
 test "a jump forward only excuses the pinned timers that it passes" {
-  steps: List<Step> = [
+  steps: List<Step<Int>> = [
     :set(0, Schedule { due: start + 10m, late: 1m }),
     :set(1, Schedule { due: start + 10m, late: 1m, is_pinned: true }),
     :set(2, Schedule { due: start + 2h, late: 1m, is_pinned: true }),
-    :change_clock_to(start + 1h),
+    :change_clock(start, start + 1h),
   ]
 
   expect run_steps(1s, 1s, start, steps).set_too_late.keys() == [1]
-  run = run_steps(1s, 1s, start, steps + List.filled(3, Step.sleep_until(start + 24h)))
+  run = run_steps(1s, 1s, start, steps + List.filled(3, Step<Int>.wake(start + 24h)))
   expect run.now == start + 2h + 1m and run.timers.list().is_empty() and run.misses == 0
 }
 
 test "an hour that's lived twice has more occurrences of an unpinned timer, but not a pinned one" {
-  events: List<Event> = [:wake(start + 1h), :change_clock(start + 1h, start), :wake(start + 1h)]
-  for (is_pinned, occurrences) in [(false, 12), (true, 6)] {
+  steps: List<Step<Text>> = [:wake(start + 1h), :change_clock(start + 1h, start), :wake(start + 1h)]
+  for (is_pinned, occurrences, moved) in [(false, 12, -1h), (true, 6, 0s)] {
     var timers = Scheduler<Text>.new()
     poll = Schedule { due: start + 10m, period: 10m, is_pinned }
-    expect count_through_changes(edit timers, "poll", poll, events).0 == occurrences
+    expect follow_timer(edit timers, "poll", poll, steps)
+      == Progress { occurrences, moved: moved.micros() }
   }
 }
 
