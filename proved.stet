@@ -139,20 +139,12 @@ pub data Run {
   // How many times any other waking timer fired after a window that was at least as long as the
   // delay.
   misses: Int,
-  // These timers were set, however late, with windows that reach the last Moment, and the clock
-  // hasn't been changed since.
-  open_to_the_end: Set<Int>,
-  // How many times one of those fired as missed. Nothing excuses them.
-  misses_at_the_end: Int,
 }
 
 // Sets and cancels timers and changes the clock, in any order, on a device that never sleeps more
 // than `delay` past an alarm. If the lead covers that, no waking timer that was set in time, and
 // whose window is at least as long as the delay, fires late or is still waiting when its window
 // closes. With no delay, that's every waking timer that was set before its window closed.
-//
-// Whatever the delay, a timer whose window reaches the last Moment is never missed, however late
-// it's set, so long as the clock isn't changed.
 pub fn run_steps(
   lead: Tolerance,
   delay: Tolerance,
@@ -166,16 +158,12 @@ pub fn run_steps(
     all_can_wait(result.timers, result.now, delay, result.set_too_late)
   }
 
-  claim result.misses_at_the_end == 0 and never_close(result.timers, result.open_to_the_end)
-
   var timers = Scheduler<Int>.new(lead, is_punctual)
   var now = start
   var set_too_late = Set<Int>()
   var misses = 0
-  var open_to_the_end = Set<Int>(), misses_at_the_end = 0
   for step in steps {
     invariant timers.lead == lead
-    invariant misses_at_the_end == 0 and never_close(timers, open_to_the_end)
     invariant if delay <= lead {
       misses == 0 and all_can_wait(timers, now, delay, set_too_late)
     }
@@ -188,12 +176,6 @@ pub fn run_steps(
         } else {
           set_too_late.swap_remove(key)
         }
-
-        if schedule.due + schedule.late == last_moment {
-          open_to_the_end.add(key)
-        } else {
-          open_to_the_end.swap_remove(key)
-        }
       }
       :cancel(key) => timers.cancel(key)
       :change_clock(_, to) => {
@@ -204,7 +186,6 @@ pub fn run_steps(
           set_too_late.extend(overtaken.map(timer => timer.key))
         }
 
-        open_to_the_end.clear()
         now = to
       }
       :wake(end) => {
@@ -241,16 +222,11 @@ pub fn run_steps(
         prove if delay <= lead { new_misses == 0 }
         misses += new_misses
         set_too_late.clear()
-
-        prove every firing in fired { firing.missed == 0 or not open_to_the_end.has(firing.key) }
-        misses_at_the_end += fired.count(
-          firing => firing.missed > 0 and open_to_the_end.has(firing.key)
-        )
       }
     }
   }
 
-  Run { timers, now, set_too_late, misses, open_to_the_end, misses_at_the_end }
+  Run { timers, now, set_too_late, misses }
 }
 
 // It's a waking timer, and its window is at least as long as the delay.
@@ -281,15 +257,6 @@ spec fn all_can_wait(
   }
 }
 
-// Any of these timers that's still set has a window that's not closed even at the last Moment.
-spec fn never_close(timers: Scheduler<Int>, keys: Set<Int>) -> Bool {
-  every key: Int {
-    if keys.has(key) and timers.get(key) is some(schedule) {
-      schedule.due + schedule.late == last_moment
-    }
-  }
-}
-
 // Wakes `delay` later than it was told to, as a real device does. A lead that covers the delay
 // keeps it from missing any waking window that's at least as long as the delay.
 pub fn wake_slowly(edit timers: Scheduler<Int>, delay: Tolerance) -> List<Firing<Int>> {
@@ -314,6 +281,54 @@ spec fn wakes_with_room_in_range(timer: Schedule?, delay: Tolerance) -> Bool {
   timer is some(schedule)
     and not schedule.is_deferrable
     and schedule.closes() - schedule.opens() >= delay
+}
+
+// Sets a timer, takes any steps, at any times at all, that don't set it again, and returns how
+// often it fired as missed. If its window reaches the last Moment, that never happens, however late
+// it's set and however slow the device is. The promise lasts until the clock is changed.
+pub fn count_misses_at_the_end(
+  edit timers: Scheduler<Int>,
+  key: Int,
+  schedule: Schedule,
+  steps: [Step<Int>],
+) -> Int {
+  claim terminates
+  claim if never_closes(schedule) { result == 0 and never_closes(timers.get(key)) }
+
+  timers.set(key, schedule)
+  var misses = 0
+  for step in steps {
+    invariant if never_closes(schedule) { misses == 0 and never_closes(timers.get(key)) }
+
+    match step {
+      :set(other, its_schedule) => if other != key { timers.set(other, its_schedule) }
+      :cancel(other) => timers.cancel(other)
+      :wake(now) => {
+        fired = timers.wake(now).fired
+        prove if never_closes(schedule) {
+          every firing in fired { firing.key != key or firing.missed == 0 }
+        }
+
+        misses += fired.count(firing => firing.key == key and firing.missed > 0)
+      }
+      :change_clock(from, to) => {
+        // The run goes on after a change that's refused, and ends just before any other.
+        unchanged = copy timers
+        timers.change_clock(from, to) catch _ { continue }
+        timers = unchanged
+        break
+      }
+    }
+  }
+
+  misses
+}
+
+// If the timer is set, its window hasn't closed even at the last Moment.
+spec fn never_closes(timer: Schedule?) -> Bool {
+  if timer is some(schedule) {
+    schedule.due.micros() + schedule.late.micros() >= last_moment.micros()
+  }
 }
 
 // What has happened to a timer since it was set.

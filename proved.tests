@@ -48,7 +48,7 @@ test "a timer that's set too late is excused until the next wakeup, which comes 
   expect after.timers.get(2) is none and after.timers.get(0)?.due == start + 20m
 }
 
-test "a window that reaches the last Moment isn't missed, even if it's set too late for the delay" {
+test "a slow device fires the timers that are set just before the last Moment" {
   steps: List<Step<Int>> = [
     :set(0, Schedule { due: last_moment - 1m, late: each(1m, 1h) }),
     :set(1, Schedule { due: last_moment - 1m, late: 1m - 1us }),
@@ -59,7 +59,16 @@ test "a window that reaches the last Moment isn't missed, even if it's set too l
   expect run_steps(10s, 10s, last_moment - 1s, steps[..2], is_punctual).set_too_late.has(1)
   run = run_steps(10s, 10s, last_moment - 1s, steps, is_punctual)
   expect run.now == last_moment and run.timers.list().is_empty()
-  expect run.open_to_the_end.keys() == [0] and run.misses_at_the_end == 0
+}
+
+test "a window that closes just short of the last Moment can be missed, and one that reaches it can't" {
+  (late, misses) = each((1m - 1us, 1), (1m, 0), (1h, 0))
+  var timers = Scheduler<Int>.new(lead: 10s, is_punctual: each(false, true))
+  schedule = Schedule { due: last_moment - 1m, late }
+  refused_change = Step<Int>.change_clock(start, start + 1h)
+  expect count_misses_at_the_end(edit timers, 0, schedule, [refused_change, :wake(last_moment)])
+    == misses
+  expect timers.list().is_empty()
 }
 
 test "three waking timers in two wakeups save one, and a deferrable timer adds nothing" {
