@@ -1,9 +1,9 @@
 // Laws about whole runs. Each is a function that makes the real calls, and is only here for its
-// proof.
+// proof. The comment above each one states it, and its helpers follow it.
 
 import ./envelope
 import ./schedule as schedules { last_moment }
-import ./wakeups { Alarm, Firing, Schedule, Scheduler, Tolerance }
+import ./wakeups { Alarm, Schedule, Scheduler, Tolerance }
 
 // Wakes whenever it's told to until no waking timer is left, and returns the number of wakeups. For
 // one-time timers, no rival plan has fewer if it wakes between each waking timer's opening and its
@@ -62,8 +62,9 @@ spec fn is_reached(time: Moment, reached: Moment?) -> Bool {
   reached is some(last) and time <= last
 }
 
-// Makes the same run, and returns how many wakeups it reported as saved. For one-time timers those
-// savings are real: they're one wakeup for each waking timer, less the wakeups that were made.
+// Wakes whenever it's told to until no waking timer is left, and returns how many wakeups it
+// reported as saved. For one-time timers those savings are real: they're one wakeup for each waking
+// timer, less the wakeups that were made.
 pub fn count_savings(edit timers: Scheduler<Int>) -> i128 {
   claim if (old timers).are_one_time() {
     result == (old timers).count_waking() - (timers.totals.wakeups - old timers.totals.wakeups)
@@ -121,50 +122,48 @@ pub fn lone_alarm(timers: Scheduler<Int>, key: Int) -> Alarm<Int>? {
   timers.next_wakeup()
 }
 
-// One call that changes a scheduler.
+// One call that changes a scheduler. The next three laws hold for any list of these.
 pub type Step<K: Owned> =
   | set(K, Schedule)
   | cancel(K)
   | wake(Moment)
   | change_clock(from: Moment, to: Moment)
 
-// How a run ended.
+// How a run on a slow device ended.
 pub data Run {
   timers: Scheduler<Int>,
   now: Moment,
   // These timers were set with less than the delay left before their windows closed, and there's
-  // been no wakeup since. A timer that's pinned, or due at the last Moment, counts as set anew when
-  // the clock is changed forward.
+  // been no wakeup since. Those that the run began with count as set at its start. A timer that's
+  // pinned, or due at the last Moment, counts as set anew when the clock is changed forward.
   set_too_late: Set<Int>,
   // How many times any other waking timer fired after a window that was at least as long as the
   // delay.
   misses: Int,
 }
 
-// Sets and cancels timers and changes the clock, in any order, on a device that never sleeps more
-// than `delay` past an alarm. If the lead covers that, no waking timer that was set in time, and
-// whose window is at least as long as the delay, fires late or is still waiting when its window
-// closes. With no delay, that's every waking timer that was set before its window closed.
-pub fn run_steps(
-  lead: Tolerance,
+// Takes any steps, from any scheduler, on a device that never sleeps more than `delay` past an
+// alarm. If the lead covers that, no waking timer that was set in time, and whose window is at
+// least as long as the delay, fires late or is still waiting when its window closes. With no delay,
+// that's every waking timer that was set before its window closed.
+pub fn run_slow_device(
+  initial: Scheduler<Int>,
   delay: Tolerance,
   start: Moment,
   steps: [Step<Int>],
-  is_punctual: Bool = false,
 ) -> Run {
   claim terminates
-  claim if delay <= lead { result.misses == 0 }
-  claim if delay <= lead {
-    all_can_wait(result.timers, result.now, delay, result.set_too_late)
+  claim if delay <= initial.lead {
+    result.misses == 0 and all_can_wait(result.timers, result.now, delay, result.set_too_late)
   }
 
-  var timers = Scheduler<Int>.new(lead, is_punctual)
-  var now = start
+  var timers = copy initial, now = start, misses = 0
   var set_too_late = Set<Int>()
-  var misses = 0
+  overdue = timers.list().filter(timer => is_too_late(timer.schedule, start, delay))
+  set_too_late.extend(overdue.map(timer => timer.key))
   for step in steps {
-    invariant timers.lead == lead
-    invariant if delay <= lead {
+    invariant timers.lead == initial.lead
+    invariant if delay <= initial.lead {
       misses == 0 and all_can_wait(timers, now, delay, set_too_late)
     }
 
@@ -187,6 +186,7 @@ pub fn run_steps(
         }
 
         now = to
+        prove if delay <= initial.lead { all_can_wait(timers, now, delay, set_too_late) }
       }
       :wake(end) => {
         // The alarm wakes the device if that's sooner. One that has already passed means "wake at
@@ -197,7 +197,7 @@ pub fn run_steps(
           end
         }
 
-        prove if delay <= lead {
+        prove if delay <= initial.lead {
           every key: Int {
             if timers.get(key) is some(schedule) and wakes_with_room(schedule, delay) {
               set_too_late.has(key) or not schedule.has_closed(0, now)
@@ -208,7 +208,7 @@ pub fn run_steps(
         before = copy timers
         fired = timers.wake(now).fired
         prove every firing in fired {
-          if delay <= lead and wakes_with_room(before.get(firing.key), delay) {
+          if delay <= initial.lead and wakes_with_room(before.get(firing.key), delay) {
             firing.missed == 0 or set_too_late.has(firing.key)
           }
         }
@@ -219,9 +219,10 @@ pub fn run_steps(
             and not set_too_late.has(firing.key)
         })
 
-        prove if delay <= lead { new_misses == 0 }
+        prove if delay <= initial.lead { new_misses == 0 }
         misses += new_misses
         set_too_late.clear()
+        prove if delay <= initial.lead { all_can_wait(timers, now, delay, set_too_late) }
       }
     }
   }
@@ -255,32 +256,6 @@ spec fn all_can_wait(
       excused.has(key) or not is_too_late(schedule, now, delay)
     }
   }
-}
-
-// Wakes `delay` later than it was told to, as a real device does. A lead that covers the delay
-// keeps it from missing any waking window that's at least as long as the delay.
-pub fn wake_slowly(edit timers: Scheduler<Int>, delay: Tolerance) -> List<Firing<Int>> {
-  claim if delay <= timers.lead {
-    every firing in result {
-      firing.missed == 0 or not wakes_with_room_in_range((old timers).get(firing.key), delay)
-    }
-  }
-
-  // However late it is, the timer that asked for the wakeup fires.
-  claim if (old timers).next_wakeup() is some(alarm) {
-    result.count(firing => firing.key == alarm.forced_by) == 1
-  }
-
-  alarm = timers.next_wakeup() else return []
-  timers.wake(alarm.at + delay).fired
-}
-
-// As `wakes_with_room`, but leaves out any part of the window that's outside a Moment's range,
-// since no wakeup can be asked for there.
-spec fn wakes_with_room_in_range(timer: Schedule?, delay: Tolerance) -> Bool {
-  timer is some(schedule)
-    and not schedule.is_deferrable
-    and schedule.closes() - schedule.opens() >= delay
 }
 
 // Sets a timer, takes any steps, at any times at all, that don't set it again, and returns how

@@ -6,7 +6,8 @@ test "a slow device hits a window that's as long as its lead, whenever another o
   var timers = Scheduler<Int>.new(lead: 10s)
   timers.set(0, Schedule { due: start + 60s, early: each(10s, 50s) })
   timers.set(1, Schedule { due: start + each(50s, 50s + 1us, 60s, 60s + 1us), late: 1h })
-  expect wake_slowly(edit timers, 10s).first_where(firing => firing.key == 0)?.missed == 0
+  run = run_slow_device(timers, 10s, start, [:wake(start + 1h)])
+  expect run.now == start + 60s and run.timers.get(0) is none and run.misses == 0
 }
 
 test "a run only has misses if the device is slower than its lead" {
@@ -16,8 +17,8 @@ test "a run only has misses if the device is slower than its lead" {
     :wake(start + 1h),
   ]
 
-  expect run_steps(10s, 10s, start, steps).misses == 0
-  expect run_steps(10s, 10s + 1us, start, steps).misses == 1
+  expect run_slow_device(Scheduler.new(lead: 10s), 10s, start, steps).misses == 0
+  expect run_slow_device(Scheduler.new(lead: 10s), 10s + 1us, start, steps).misses == 1
 }
 
 test "the laws about punctual schedulers are about a wakeup that moves" {
@@ -27,8 +28,10 @@ test "the laws about punctual schedulers are about a wakeup that moves" {
   ordinary.set(0, poll)
   expect compare_alarms(punctual, ordinary) == (start + 10m, start + 12m)
   expect lone_alarm(punctual, 0)?.at == start + 10m
-  expect run_steps(0s, 0s, start, [:set(0, poll), :wake(start + 1h)], is_punctual: true).now
-    == start + 10m
+  expect run_slow_device(Scheduler.new(is_punctual: true), 0s, start, [
+    :set(0, poll),
+    :wake(start + 1h),
+  ]).now == start + 10m
 }
 
 test "a timer that's set too late is excused until the next wakeup, which comes at once" {
@@ -41,11 +44,18 @@ test "a timer that's set too late is excused until the next wakeup, which comes 
     :set(2, Schedule { due: start }),
   ]
 
-  before = run_steps(0s, 0s, start, steps)
+  before = run_slow_device(Scheduler.new(), 0s, start, steps)
   expect before.now == start + 11m and before.set_too_late.keys() == [2]
-  after = run_steps(0s, 0s, start, steps + [:wake(start + 1h)])
+  after = run_slow_device(Scheduler.new(), 0s, start, steps + [:wake(start + 1h)])
   expect after.now == start + 11m and after.set_too_late.is_empty()
   expect after.timers.get(2) is none and after.timers.get(0)?.due == start + 20m
+}
+
+test "a run only excuses the timers that it begins with if they're already too late" {
+  var timers = Scheduler<Int>.new(lead: 10s)
+  timers.set(0, Schedule { due: start, late: 10s })
+  timers.set(1, Schedule { due: start, late: 10s - 1us })
+  expect run_slow_device(timers, 10s, start, []).set_too_late.keys() == [1]
 }
 
 test "a slow device fires the timers that are set just before the last Moment" {
@@ -55,9 +65,9 @@ test "a slow device fires the timers that are set just before the last Moment" {
     :wake(last_moment),
   ]
 
-  is_punctual = each(false, true)
-  expect run_steps(10s, 10s, last_moment - 1s, steps[..2], is_punctual).set_too_late.has(1)
-  run = run_steps(10s, 10s, last_moment - 1s, steps, is_punctual)
+  timers = Scheduler<Int>.new(lead: 10s, is_punctual: each(false, true))
+  expect run_slow_device(timers, 10s, last_moment - 1s, steps[..2]).set_too_late.has(1)
+  run = run_slow_device(timers, 10s, last_moment - 1s, steps)
   expect run.now == last_moment and run.timers.list().is_empty()
 }
 
@@ -86,8 +96,13 @@ test "a jump forward only excuses the pinned timers that it passes" {
     :change_clock(start, start + 1h),
   ]
 
-  expect run_steps(1s, 1s, start, steps).set_too_late.keys() == [1]
-  run = run_steps(1s, 1s, start, steps + List.filled(3, Step<Int>.wake(start + 24h)))
+  expect run_slow_device(Scheduler.new(lead: 1s), 1s, start, steps).set_too_late.keys() == [1]
+  run = run_slow_device(
+    Scheduler.new(lead: 1s),
+    1s,
+    start,
+    steps + List.filled(3, Step<Int>.wake(start + 24h)),
+  )
   expect run.now == start + 2h + 1m and run.timers.list().is_empty() and run.misses == 0
 }
 

@@ -239,6 +239,11 @@ pub fn Scheduler.wake(edit self, now: Moment) -> Wakeup<K> {
     result.forced_by is none and @totals.wakeups == old @totals.wakeups
   }
 
+  // However late the device is, the timer that forced the wakeup fires.
+  claim if result.forced_by is some(cause) {
+    result.fired.count(firing => firing.key == cause) == 1
+  }
+
   // Each waking occurrence that fires in its window would have needed a wakeup of its own. If the
   // timer that forced this wakeup has any, one of them did need it.
   spec is_charged = (old self).hits_a_window(result.forced_by, now)
