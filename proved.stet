@@ -5,6 +5,14 @@ import ./envelope
 import ./schedule as schedules { last_moment }
 import ./wakeups { Alarm, Schedule, Scheduler, Tolerance }
 
+// The other laws begin with any scheduler, such as this one. It has no timers, and asks for no
+// wakeup.
+pub fn start_afresh(lead: Tolerance, is_punctual: Bool) -> Scheduler<Int> {
+  claim result.next_wakeup() is none and every key: Int { result.get(key) is none }
+
+  Scheduler.new(lead, is_punctual)
+}
+
 // Wakes whenever it's told to until no waking timer is left, and returns the number of wakeups. For
 // one-time timers, no rival plan has fewer if it wakes between each waking timer's opening and its
 // last safe moment. With no lead, that's any plan that hits every window.
