@@ -1,5 +1,5 @@
 // An hour in the life of a battery-powered weather station. Rather than sleep, it skips to each
-// wakeup. README.md has the same loop on a real clock.
+// wakeup. real_clock.stet has the same loop on a real clock.
 
 import wakeups { Schedule, Scheduler }
 
