@@ -65,13 +65,8 @@ README.md defines a timer's last safe moment, the lead and the last Moment.
   together, the timers keep the order that they had.
 - The spec's "hit every window" speaks of waking timers. A wakeup is never moved for a deferrable
   one, even at no cost, and one that fires after its window is marked as missed.
-- A call of `wake` before the time that was asked for has no `forced_by`, and isn't counted in
-  `totals.wakeups`.
 - Savings are measured against a wakeup for each occurrence, even if two are due together.
-- A waking timer can be set after its last safe moment. The next wakeup is then in the past, which
-  means "wake at once", and the timer fires as missed if its window has closed by then.
-- A repeating timer ends when its next due time would be past the last Moment.
-- A change of the clock is refused only for a next due time. A repeating timer's later occurrences
-  that it moves past the last Moment don't happen, and a timer that has ended doesn't come back.
+- A repeating timer's later occurrences that a change of the clock moves past the last Moment don't
+  happen, and a timer that has ended doesn't come back.
 - A save's totals are impossible from 2^62 wakeups, or 2^126 saved or free rides. No device could
   count that far, and a counter that was restored nearly full would make a later wakeup panic.
